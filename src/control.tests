@@ -1,0 +1,44 @@
+fn print(file: Str, format: Format = :plain) -> Print { Print { file: copy file.bytes, format } }
+
+test "a control file from BSD's lpr" {
+  contents = "Hvax\nPann\nJMarch payroll\nCvax\nLann\nfdfA017vax\nUdfA017vax\nNpayroll.lst\n"
+  expect parse(contents)
+    == Control { title: "March payroll", owner: "ann", host: "vax", prints: [print("dfA017vax")] }
+}
+
+test "files keep the control file's order, and extra copies are dropped" {
+  expect parse("ldfB\nldfB\nrdfA\npdfC\nfdfB\n").prints
+    == [print("dfB"), print("dfA", :fortran), print("dfC")]
+}
+
+test "lines may end in CR LF, and the last needn't end at all" {
+  expect parse("Pann\r\n\r\nfdfA\r\nJsales")
+    == Control { title: "sales", owner: "ann", host: "", prints: [print("dfA")] }
+}
+
+test "a job with no name takes its title, or else its source file's name" {
+  expect parse("Nsource\nTtitle\nJname\nfdfA\n").title == "name"
+  expect parse("Nsource\nTtitle\nJ \nfdfA\n").title == "title"
+  expect parse("fdfA\nNfirst\nfdfB\nNsecond\n").title == "first"
+  expect parse("fdfA\n").title == "Untitled"
+}
+
+test "a name may be in UTF-8 or Latin-1, and is cut to one short line" {
+  expect parse("Jcafé\nfdfA\n").title == "café"
+  expect parse(concat(["Jcaf", [0xe9], "\nfdfA\n"])).title == "café"
+  expect parse("Ja\u{1b}b\u{0}\nfdfA\n").title == "a b"
+  expect parse("J{"é".repeat(300)}\nfdfA\n").title == "é".repeat(100)
+}
+
+test "a job is refused if any of its files isn't text" {
+  letter = each("c", "d", "g", "n", "o", "t", "v")
+  expect parse("fdfA\n{letter}dfB\n") fails :not_text
+}
+
+expect parse("") fails :nothing_to_print
+expect parse("Hvax\nPann\nUdfA017vax\n") fails :nothing_to_print
+
+test "any bytes are either read or refused" (contents: List<u8>) {
+  control = parse(contents + "\nfdfA".bytes) catch _ { return }
+  expect control.prints.count(it => it.file == "dfA") == 1
+}
