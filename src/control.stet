@@ -4,6 +4,9 @@ import ./refusal { Refusal }
 // The RFC allows 131 bytes at most, but many senders ignore that.
 const max_label_size = 200
 
+// The usual way of naming data files only allows 52.
+pub const max_data_files = 256
+
 // In a :fortran file, the first column of each line says how to move the paper.
 pub type Format = plain | fortran
 
@@ -19,6 +22,7 @@ pub fn parse(contents: [u8]) -> Control fails Refusal {
   lines = contents.split('\n').filter(line => not line.is_empty())
   prints = parse_prints(lines)
   if prints.is_empty() { fail Refusal.nothing_to_print }
+  if prints.size > max_data_files { fail Refusal.too_many_files }
 
   // These are the job's name, the title for `pr`, and the name of the file that was printed.
   title = label(lines, 'J') else label(lines, 'T') else label(lines, 'N') else "Untitled"

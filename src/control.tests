@@ -35,6 +35,12 @@ test "a job is refused if any of its files isn't text" {
   expect parse("fdfA\n{letter}dfB\n") fails :not_text
 }
 
+test "a job may have 256 data files" {
+  lines = List.filled_by(257, i => "fdf{i}")
+  expect parse(lines[..256].join("\n")).prints.size == 256
+  expect parse(lines.join("\n")) fails :too_many_files
+}
+
 expect parse("") fails :nothing_to_print
 expect parse("Hvax\nPann\nUdfA017vax\n") fails :nothing_to_print
 
