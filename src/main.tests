@@ -1,5 +1,5 @@
 // These tests run the real main on a simulated network, disk and clock.
-import server/scenarios { checkpoint, send_sigterm, write_bytes }
+import server/scenarios { checkpoint, close, count_writes_containing, send_sigterm, write_bytes }
 
 with scenarios
 
@@ -11,8 +11,34 @@ fn with_server(scenario: fn()) {
 fn ask(command: Str) -> Text {
   reply = write_bytes("asker", "{command}\n", 1s)
   expect reply.is_closed()
-  scenarios.close("asker")
+  close("asker")
   reply.bytes().utf8_lossy()
+}
+
+fn chapter_count(queue: Str = "lp") -> Int? { (try ask("\u{3}{queue}").words().get(5)).to_int() }
+
+const accepted = "\u{0}"
+const refused = "\u{1}"
+const abort = "\u{1}\n"
+
+// Sends bytes on the named connection, which stays open, and returns the reply.
+fn send(connection: Str, bytes: [u8]) -> Text {
+  write_bytes(connection, bytes, 10s).bytes().utf8_lossy()
+}
+
+fn begin(connection: Str, queue: Str = "lp") {
+  expect send(connection, "\u{2}{queue}\n") == accepted
+}
+
+// These are a subcommand and its file, as they're sent.
+fn control_file(contents: Str) -> Text { "\u{2}{contents.size} cfA001vax\n{contents}\u{0}" }
+fn data_file(name: Str, contents: Str) -> Text { "\u{3}{contents.size} {name}\n{contents}\u{0}" }
+
+// Sends a file as lpr does, waiting for each acknowledgement.
+fn send_file(connection: Str, file: Str) {
+  (line, contents) = file.cut('\n')
+  expect send(connection, "{line}\n") == accepted
+  expect send(connection, contents else panic("a file follows its line")) == accepted
 }
 
 test "a queue never has jobs to list, start or remove" {
@@ -32,4 +58,76 @@ test "a shutdown doesn't wait for a silent client" {
     expect since.exit_codes() == [0]
     expect checkpoint().at - since.at < 1000
   })
+}
+
+// ## Receiving jobs
+
+test "a job becomes a chapter when its last file arrives, and not before" {
+  with_server(() => {
+    begin("vax")
+    send_file("vax", data_file("dfA", "part one"))
+    send_file("vax", control_file("fdfA\nfdfB\n"))
+    expect chapter_count() == 0
+    send_file("vax", data_file("dfB", "part two"))
+    expect chapter_count() == 1
+    expect chapter_count("other") == 0
+  })
+}
+
+test "an abort discards the incomplete job, and keeps the one before it" {
+  with_server(() => {
+    begin("vax")
+    send_file("vax", control_file("Jkept\nfdfA\n"))
+    send_file("vax", data_file("dfA", "kept text"))
+    send_file("vax", control_file("Jaborted\nfdfB\n"))
+    send_file("vax", data_file("dfC", "aborted text"))
+    expect send("vax", abort) == accepted
+
+    // Each of these would complete a job, if the files above were still there.
+    send_file("vax", data_file("dfB", "late text"))
+    send_file("vax", control_file("Jlate\nfdfC\n"))
+    expect chapter_count() == 1
+    expect count_writes_containing("kept") > 0 and count_writes_containing("aborted") == 0
+  })
+}
+
+test "a connection that drops at any byte leaves no trace" {
+  files = [control_file("Jsecret\nfdfA\n"), data_file("dfA", "secret")]
+  with_server(() => {
+    since = checkpoint()
+    for job in [files.join(""), files.reversed().join("")] {
+      for size in 0..job.size {
+        _ = send("vax", "\u{2}payroll\n{job[..size]}")
+        close("vax")
+      }
+    }
+
+    expect chapter_count("payroll") == 0
+    expect since.log_lines().is_empty()
+    expect count_writes_containing("secret") == 0 and count_writes_containing("payroll") == 0
+  })
+}
+
+test "a job that we can't take is refused, and nothing after it is read" {
+  (bytes, acknowledgements, reason) = each(
+    ("\u{4}5 dfA\n", 0, "don't understand"),
+    ("\u{3}0 dfA\n", 0, "given as 0"),
+    ("\u{3}125899906843000 dfA\n", 0, "too large"),
+    ("\u{2}65537 cfA\n", 0, "too large"),
+    ("\u{3}3 dfA\nlonger\u{0}", 1, "doesn't end"),
+    ("\u{2}5 cfA\nodfA\n\u{0}", 1, "isn't text"),
+  )
+
+  with_server(() => {
+    begin("vax")
+    since = checkpoint()
+    reply = write_bytes("vax", "{bytes}{control_file("fdfB\n")}{data_file("dfB", "text")}", 10s)
+    expect reply.bytes() == accepted.repeat(acknowledgements) + refused
+    expect reply.is_closed() and since.was_logged(reason)
+    expect chapter_count() == 0
+  })
+}
+
+test "a queue name that we can't take is refused" {
+  with_server(() => { expect ask("\u{2}two words") == refused })
 }

@@ -56,6 +56,8 @@ pub fn Spool.new() -> Spool {
   Spool {}
 }
 
+pub fn Spool.is_empty(self) -> Bool { @controls.is_empty() and @files.is_empty() }
+
 // ## Before a file is read
 
 pub fn Spool.check_room_for_control(self, size: Int) fails Refusal {

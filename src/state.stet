@@ -2,18 +2,55 @@
 import server/saved_state
 import server/store
 import ./protocol { QueueName }
+import ./spool { Document, Job }
+
+const max_books = 1_000
+const max_chapters = 100_000  // in all of the books together
 
 pub data Book { chapter_count: Size = 0 }
 
-pub type State { books: store.Table<QueueName, Book> = store.Table() }
+// What a table of contents says about a chapter.
+pub data Heading { title: Text, owner: Text, host: Text, received: Moment }
+
+// A chapter's data files are kept as they were sent, so that its page can always be made again.
+data Body { documents: List<Document> }
+
+// A book's chapters are numbered from 1.
+type ChapterKey = (QueueName, Int)
+
+pub type State {
+  books: store.Table<QueueName, Book> = store.Table(max_rows: max_books),
+  headings: store.Table<ChapterKey, Heading> = store.Table(max_rows: max_chapters),
+  bodies: store.Table<ChapterKey, Body, store.OnDisk> = store.Table(),
+}
 
 pub State is store.Tables
 
 pub const database = saved_state.Database<State>.new()
 
 pub State is saved_state.Stored {
-  fn rules(_before: State, _after: State, edit _tx: saved_state.Tx) {}
+  // This runs after every change, and nothing is saved if a rule is broken.
+  fn rules(before: State, after: State, edit tx: saved_state.Tx) {
+    chapters_are_fixed = after.headings.all_old_rows(before.headings, _ => false)
+      and after.bodies.all_old_rows(before.bodies, _ => false)
+    tx.guard_rule("a chapter is never changed or removed", chapters_are_fixed)
+  }
 }
 
 // A queue that has never had a job has an empty book.
 pub fn State.book(self, queue: QueueName) -> Book { @books.get(queue) else Book {} }
+
+pub fn State.add_chapter(edit self, queue: QueueName, job: Job, now: Moment) {
+  var book = @book(queue)
+  book.chapter_count += 1
+  key = (queue, book.chapter_count)
+  @headings.insert(key, Heading {
+    title: job.control.title,
+    owner: job.control.owner,
+    host: job.control.host,
+    received: now,
+  })
+
+  @bodies.insert(key, Body { documents: job.documents })
+  @books.put(queue, book)
+}

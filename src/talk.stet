@@ -1,20 +1,44 @@
 // Handles one connection, which carries one command.
+import error
 import net
 import server/listener
-import ./protocol { QueueName }
+import server/rules
+import ./control
+import ./protocol { QueueName, Subcommand }
+import ./refusal { Refusal }
+import ./spool { Job, Spool }
 import ./state { database }
 
 const max_line_size = 1_024
 
+const accepted: [u8; 1] = [0]
+const refused: [u8; 1] = [1]
+
 pub const options: listener.Options = listener.Options {
+  idle_timeout: 5m,  // An old system may pause for a long time in the middle of a report.
   shutdown_timeout: 4s,
   files_per_connection: 0,
+  memory_per_connection: 3 * spool.max_text_size,  // The text is copied as it's saved.
 }
 
+// A refusal ends the connection, since we can't tell what the sender would take to be next.
 pub fn handle_connection(edit connection: listener.Connection) {
+  run_command(edit connection) catch e {
+    match e {
+      listener.EndReason(reason) => fail reason
+      Refusal(refusal) => Log.line("refused a sender: {refusal.reason}")
+      error.Error(failure) => Log.line("can't save a job: {failure}")
+    }
+
+    connection.send(refused)
+  }
+}
+
+fn run_command(edit connection: listener.Connection) {
   connection.mark_idle()  // A shutdown doesn't wait for a sender that hasn't begun.
-  command = protocol.parse_command(connection.read_line(max_line_size)) else return
-  match command {
+  line = connection.read_line(max_line_size)
+  match protocol.parse_command(line) else fail Refusal.bad_command {
+    :receive_jobs(queue) => receive_jobs(edit connection, queue)
     :send_queue_state(queue) => connection.send(queue_state(queue))
     // A job never waits in a queue, so there's none to start or to remove.
     :print_waiting_jobs | :remove_jobs => {}
@@ -25,6 +49,63 @@ pub fn handle_connection(edit connection: listener.Connection) {
 fn queue_state(queue: QueueName) -> Text {
   chapter_count = database.state().book(queue).chapter_count
   "{queue} is a book of {chapter_count.with_noun("chapter", "chapters")}\nno entries\n"
+}
+
+// ## Receiving jobs
+
+// This goes on until the connection ends, and whatever is left in the spool is then dropped.
+fn receive_jobs(edit connection: listener.Connection, queue: QueueName) {
+  var waiting = Spool()
+  acknowledge(edit connection)
+  loop {
+    if waiting.is_empty() { connection.mark_idle() }
+    line = connection.read_line(max_line_size)
+    subcommand = protocol.parse_subcommand(line) else fail Refusal.bad_command
+
+    // The sender deletes its copy once the last file is acknowledged, so save the job first.
+    if run_subcommand(edit connection, edit waiting, subcommand) is some(job) { save(queue, job) }
+    acknowledge(edit connection)
+  }
+}
+
+// Returns the job that the subcommand completes, if any.
+fn run_subcommand(
+  edit connection: listener.Connection,
+  edit waiting: Spool,
+  subcommand: Subcommand,
+) -> Job? {
+  match subcommand {
+    :abort => {
+      waiting = Spool()
+      none
+    }
+    :control_file(size) => {
+      waiting.check_room_for_control(size)
+      waiting.add_control(control.parse(receive_file(edit connection, size)))
+    }
+    :data_file(size, name) => {
+      waiting.check_room_for_data(name, size)
+      waiting.add_data(name, receive_file(edit connection, size))
+    }
+  }
+}
+
+// Asks for the file that was announced, and reads it and the zero byte that marks its end.
+fn receive_file(edit connection: listener.Connection, size: Size) -> List<u8> {
+  if size == 0 { fail Refusal.unknown_size }
+  acknowledge(edit connection)
+  contents = connection.read_exact(size)
+  if connection.read_exact(1) != [0] { fail Refusal.wrong_size }
+  contents
+}
+
+fn acknowledge(edit connection: listener.Connection) {
+  connection.send(accepted)
+  connection.flush()
+}
+
+fn save(queue: QueueName, job: Job) {
+  database.change(rules.no_caller(), (state, tx) => state.add_chapter(queue, job, tx.now))
 }
 
 // The protocol has no message for the end of a connection.
