@@ -1,0 +1,123 @@
+// Turns what was meant for a line printer into pages of plain text.
+import ./control { Format }
+
+const backspace = '\u{8}'
+pub const form_feed = '\u{c}'
+
+// Returns the text with a newline after each line, and a form feed between pages. It has no other
+// control characters but tabs, and no page begins or ends with a blank line.
+pub fn typeset(contents: [u8], format: Format) -> Text {
+  // With no line feeds at all, carriage returns must be how this system ends its lines.
+  line_end: u8 = if contents.has('\n') { '\n' } else { '\r' }
+  var printer = Printer {}
+  for bytes in contents.split(line_end) {
+    line = bytes.utf8() else Text.from_latin1(bytes)
+    match format {
+      :plain => {
+        printer.print(line)
+        printer.feed_line()
+      }
+      :fortran => printer.print_fortran(line)
+    }
+  }
+
+  printer.feed_line()
+  printer.paper
+}
+
+// `line` is what has been struck on the current line. The paper's movement is only recorded until
+// there's more text, so that blank paper is left out.
+type Printer {
+  paper: Text = "",
+  line: List<Char> = [],
+  blank_lines: Size = 0,
+  is_new_page: Bool = false,
+}
+
+// The first column moves the paper before the rest is printed.
+fn Printer.print_fortran(edit self, line: Str) {
+  var chars = line.chars
+  mover = chars.next() else ' '
+  if mover != '+' { @feed_line() }
+  match mover {
+    '0' => @feed_line()
+    '-' => for _ in 0..2 { @feed_line() }
+    '1' | '\u{c}' => @feed_page()
+    else => {}
+  }
+
+  @print(if line.is_empty() { line } else { line[mover.utf8_size()..] })
+}
+
+// Prints from the left margin. A "pass" is what's struck before the carriage next returns.
+fn Printer.print(edit self, text: Str) {
+  var pass = List<Char>(), column = 0
+  for char in text.chars {
+    if char == backspace {
+      if column > 0 { column -= 1 }
+    } else if char == '\r' or char == form_feed {
+      @strike(pass)
+      pass.clear()
+      column = 0
+      if char == form_feed { @feed_page() }
+    } else if char == '\t' or not char.is_unsafe_to_print() {
+      if column == pass.size {
+        pass.push(char)
+      } else {
+        pass[column] = overprint(pass[column], char) else char
+      }
+
+      column += 1
+    }
+  }
+
+  @strike(pass)
+}
+
+// Reports print a line again to make it bold or to underline it, and we show it once. A pass that
+// would hide other text goes on a line of its own.
+fn Printer.strike(edit self, pass: [Char]) {
+  overlap = min(pass.size, @line.size)
+  var merged = List<Char>()
+  for i in 0..overlap { merged.push(overprint(@line[i], pass[i]) else break) }
+
+  if merged.size < overlap {
+    @feed_line()
+    @line.extend(pass)
+  } else {
+    for i, char in merged { @line[i] = char }
+
+    @line.extend(pass[overlap..])
+  }
+}
+
+// Returns what two characters in one column read as, or none if one would hide the other.
+fn overprint(under: Char, over: Char) -> Char? {
+  if under == over { return under }
+  if under == '\t' or over == '\t' { return none }  // The columns after it wouldn't line up.
+  if under == ' ' or (under == '_' and over != ' ') { return over }
+  if over == ' ' or over == '_' { under } else { none }
+}
+
+fn Printer.feed_line(edit self) {
+  if @line.find_last_where(char => char != ' ' and char != '\t') is some(last) {
+    if not @paper.is_empty() {
+      if @is_new_page { @paper.push(form_feed) } else { @paper.add("\n".repeat(@blank_lines)) }
+    }
+
+    for char in @line[..=last] { @paper.push_char(char) }
+
+    @paper.push('\n')
+    @blank_lines = 0
+    @is_new_page = false
+  } else {
+    @blank_lines += 1
+  }
+
+  @line.clear()
+}
+
+fn Printer.feed_page(edit self) {
+  @feed_line()
+  @is_new_page = true
+}

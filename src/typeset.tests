@@ -1,0 +1,63 @@
+fn plain(contents: [u8]) -> Text { typeset(contents, :plain) }
+
+test "lines may end in LF, CR LF or CR" {
+  expect plain(["one", "", "  two\tthree"].join(each("\n", "\r\n", "\r")))
+    == "one\n\n  two\tthree\n"
+}
+
+test "a form feed starts a page, and blank paper is left out" {
+  expect plain("\u{c}\n\none  \n\n\u{c}\u{c}\n \ntwo\u{c}three\n\n\u{c}")
+    == "one\n\u{c}two\n\u{c}three\n"
+  expect plain(each("", " \n\u{c}\n")) == ""
+}
+
+test "bold and underlined text is shown once" {
+  expect plain("T\u{8}To\u{8}o _\u{8}d_\u{8}o i\u{8}_t\u{8}_\n") == "To do it\n"
+  expect plain("TOTAL\rTOTAL\r_____\n") == "TOTAL\n"
+  expect plain("NAME\r      ____\r       12\n") == "NAME  _12_\n"
+}
+
+test "a line that's printed over other text gets a line of its own" {
+  expect plain("1200.00\rXXXX\n") == "1200.00\nXXXX\n"
+  expect plain("abc\r\tdef\n") == "abc\n\tdef\n"
+}
+
+expect plain("\u{8}\u{8}teh\u{8}\u{8}he\n") == "the\n"
+expect plain("\u{0}\u{0}bell\u{7}\u{7f}\n\u{1a}") == "bell\n"
+
+test "a line that isn't UTF-8 is read as Latin-1" {
+  expect plain(concat(["£5 €6\n", [0xa3], "7\n"])) == "£5 €6\n£7\n"
+}
+
+test "in FORTRAN's format, the first column moves the paper" {
+  report = "1TITLE\n+_____\n one\n0two\n-three\n\n four\n1next\n"
+  expect typeset(report, :fortran) == "TITLE\none\n\ntwo\n\n\nthree\n\nfour\n\u{c}next\n"
+}
+
+test "any bytes give text that's safe to show" (contents: List<u8>, format: Format) {
+  for char in typeset(contents, format).chars {
+    expect char is '\n' | '\t' | '\u{c}' or not char.is_unsafe_to_print()
+  }
+}
+
+type Stroke = letter | space | tab | underscore | line_feed | carriage_return | page_feed
+
+test "however the paper and the carriage move, no letter is lost" (strokes: List<Stroke>) {
+  // Each letter is different, so that none can pass for another's bold.
+  var contents = "", letters = List<Char>()
+  for stroke in strokes.first_items(500) {
+    letter = Char.of(u32(0x4e00 + letters.size)) else panic("these are all characters")
+    if stroke is :letter { letters.push(letter) }
+    contents.push_char(match stroke {
+      :letter => letter
+      :space => ' '
+      :tab => '\t'
+      :underscore => '_'
+      :line_feed => '\n'
+      :carriage_return => '\r'
+      :page_feed => form_feed
+    })
+  }
+
+  expect plain(contents).char_list().filter(char => Int(char) >= 0x4e00).sorted() == letters
+}
