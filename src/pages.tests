@@ -1,0 +1,56 @@
+const noon = Moment.from_seconds(1_799_236_800)
+
+fn heading(title: Str, owner: Str = "", host: Str = "") -> Heading {
+  Heading { title, owner, host, received: noon }
+}
+
+fn chapter_of(texts: [Str], number: Int = 1, is_last: Bool = true) -> Text {
+  documents = texts.map(text => Document { format: :plain, contents: copy text.bytes })
+  chapter("lp", Chapter { number, is_last, heading: heading("Sales"), documents }).into_text()
+}
+
+test "the contents link to each chapter, and say who printed it" {
+  html = contents("lp", [heading("Sales", "ann", "vax"), heading("Stock")]).into_text()
+  expect html.contains("""
+    <ol>
+    <li><a href='./chapter-0001.html'>Sales</a> <small>Printed 2027-01-06 at 12:00 UTC by ann from vax</small></li>
+    <li><a href='./chapter-0002.html'>Stock</a> <small>Printed 2027-01-06 at 12:00 UTC</small></li>
+    </ol>
+    """)
+}
+
+test "a chapter has a sheet for each printed page of each file" {
+  expect chapter_of(["one\n\u{c}two\n", "\n", "three"])
+    .contains("<main>\n<pre>one\n</pre>\n<pre>two\n</pre>\n<pre>three\n</pre>\n</main>")
+  expect chapter_of(["\u{c}"]).contains("only blank paper")
+}
+
+test "a chapter links to the contents, and to the neighbors that it has" {
+  only = chapter_of(["text"])
+  expect only.contains("href='./index.html'") and not only.contains("chapter-")
+
+  middle = chapter_of(["text"], number: 2, is_last: false)
+  expect middle.contains("rel='prev' href='./chapter-0001.html'")
+  expect middle.contains("rel='next' href='./chapter-0003.html'")
+}
+
+test "nothing that a sender wrote becomes markup" {
+  attack = "</title></pre><script>"
+  queue = QueueName(attack)
+  hostile = heading(attack, attack, attack)
+  documents: List<Document> = [Document { format: :plain, contents: copy attack.bytes }]
+  for html in [
+    contents(queue, [hostile]),
+    chapter(queue, Chapter { number: 1, is_last: true, heading: hostile, documents }),
+  ] {
+    expect html.text().contains("&lt;script&gt;") and not html.text().contains("<script")
+  }
+}
+
+expect folder_name("pay-roll_2") == "pay-roll_2"
+expect folder_name("../a") == "~2e~2e~2fa"
+expect folder_name("sys$print") == "sys~24print"
+
+test "a folder's name can be read back, so no two queues share one" (queue: QueueName) {
+  expect folder_name(queue).replace("~", "%").percent_decode() == some(queue)
+}
