@@ -8,6 +8,7 @@ import tasks
 import server/listener
 import server/saved_state
 import server/saved_state_disk
+import ./publisher
 import ./state { database }
 import ./talk
 
@@ -16,7 +17,7 @@ data Options is cli.Cli {
   data: cli.File?,      // the folder for the books and the saved jobs (data by default)
 }
 
-fn run_listener(address: net.Address) {
+fn run_listener(address: net.Address, books: Path) {
   has_listened = listener.serve(
     address.host,
     address.port,
@@ -24,6 +25,7 @@ fn run_listener(address: net.Address) {
     port => Console.line("listening on {address.line_with_port(port)}"),
     connection => talk.handle_connection(edit connection),
     talk.send_goodbye,
+    background: () => publisher.run(books),
   )
   if not has_listened { tasks.quit(1) }
 }
@@ -35,6 +37,6 @@ fn main() {
   options = cli.read<Options>("ebook-queue")
   data: Path = options.data?.path() else "data"
   with saved_state.Store = saved_state_disk.open_in(database, data) {
-    database.upkeep().run(() => run_listener(options.listen))
+    database.upkeep().run(() => run_listener(options.listen, "{data}/books"))
   }
 }

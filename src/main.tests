@@ -1,10 +1,13 @@
 // These tests run the real main on a simulated network, disk and clock.
-import server/scenarios { checkpoint, close, count_writes_containing, send_sigterm, write_bytes }
+import server/scenarios {
+  checkpoint, close, count_writes_containing, send_sigterm, write_bytes, read_file, remove_file,
+  wait, write_bytes_until,
+}
 
 with scenarios
 
 fn with_server(scenario: fn()) {
-  scenarios.run(main, settings: ["--listen", "127.0.0.1:8090"], scenario)
+  scenarios.run(main, settings: ["--listen", "127.0.0.1:8090", "--data", "data"], scenario)
 }
 
 // Sends a command on a new connection, and returns what the server says before it hangs up.
@@ -130,4 +133,82 @@ test "a job that we can't take is refused, and nothing after it is read" {
 
 test "a queue name that we can't take is refused" {
   with_server(() => { expect ask("\u{2}two words") == refused })
+}
+
+// ## The ebook
+
+// A whole job of one file. Every job has the same file names.
+fn job(title: Str, text: Str) -> Text {
+  control_file("Hvax\nPann\nJ{title}\nfdfA\n") + data_file("dfA", text)
+}
+
+// Sends a job on a new connection, and returns whether all of it was acknowledged.
+fn print(title: Str, text: Str, queue: Str = "lp") -> Bool {
+  reply =
+    write_bytes_until(title, "\u{2}{queue}\n{job(title, text)}", 10s, it => it.bytes().size >= 5)
+  close(title)
+  reply.bytes() == accepted.repeat(5)
+}
+
+fn page(path: Str) -> Text {
+  read_file("data/books/{path}") else panic("there's no {path}")
+}
+
+fn between(text: Str, start: Str, end: Str) -> Text {
+  (text.cut_text(start).1 else panic("there's no {start}")).cut_text(end).0
+}
+
+// Follows each link in a book's contents, and returns the chapters' titles and texts.
+fn read_book(folder: Str = "lp") -> List<(Text, Text)> {
+  wait(1s)  // The pages are written in the background.
+  contents = read_file("data/books/{folder}/index.html") else return []
+  contents.lines().filter(line => line.starts_with("<li>")).map(entry => {
+    main = between(page("{folder}/{between(entry, "href='./", "'")}"), "<main>\n", "\n</main>")
+    (between(entry, ".html'>", "</a>"), main.replace("<pre>", "").replace("\n</pre>", ""))
+  })
+}
+
+test "each queue is a book, and each job is a chapter" {
+  with_server(() => {
+    expect print("January", "cold", "weather") and print("Wages", "low", "payroll")
+    expect not page("weather/chapter-0001.html").contains("Next")
+    expect print("February", "colder", "WEATHER")
+    expect read_book("weather") == [("January", "cold"), ("February", "colder")]
+    expect read_book("payroll") == [("Wages", "low")]
+    expect page("weather/chapter-0001.html").contains("'./chapter-0002.html'>Next")
+    expect page("weather/chapter-0002.html").contains("by ann from vax")
+  })
+}
+
+test "the files may come in any order" {
+  with_server(() => {
+    files = [
+      control_file("JSales\nfdfB\nfdfA\n"),
+      data_file("dfA", "south"),
+      data_file("dfB", "north"),
+    ]
+    begin("vax")
+    for order in [[0, 1, 2], [0, 2, 1], [1, 0, 2], [1, 2, 0], [2, 0, 1], [2, 1, 0]] {
+      for i in order { send_file("vax", files[i]) }
+    }
+
+    expect read_book() == List.filled(6, ("Sales", "north\nsouth"))
+  })
+}
+
+test "a queue's name can't lead out of the folder of books" {
+  with_server(() => {
+    expect print("Escape", "text", "../store")
+    expect read_book("~2e~2e~2fstore") == [("Escape", "text")]
+  })
+}
+
+test "deleted pages come back with the book's next chapter" {
+  with_server(() => {
+    expect print("a", "one") and print("b", "two")
+    for file in ["index.html", "chapter-0001.html"] { remove_file("data/books/lp/{file}") }
+
+    expect print("c", "three")
+    expect read_book() == [("a", "one"), ("b", "two"), ("c", "three")]
+  })
 }

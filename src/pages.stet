@@ -3,7 +3,7 @@ import markup
 import time
 import ./protocol { QueueName }
 import ./spool { Document }
-import ./state { Heading }
+import ./state { Chapter, Heading }
 import ./typeset { form_feed, typeset }
 
 const style: Html = embed "style.html"
@@ -44,10 +44,8 @@ pub fn contents(queue: QueueName, headings: [Heading]) -> Html {
     """)
 }
 
-pub data Chapter { number: Int, is_last: Bool, heading: Heading, documents: List<Document> }
-
-pub fn chapter(queue: QueueName, shown: Chapter) -> Html {
-  links = chapter_links(queue, shown)
+pub fn chapter(queue: QueueName, shown: Chapter, is_last: Bool) -> Html {
+  links = chapter_links(queue, shown.number, is_last)
   page(
     "{shown.heading.title} – {queue}",
     """
@@ -61,14 +59,14 @@ pub fn chapter(queue: QueueName, shown: Chapter) -> Html {
   )
 }
 
-fn chapter_links(queue: QueueName, shown: Chapter) -> Html {
+fn chapter_links(queue: QueueName, number: Int, is_last: Bool) -> Html {
   var links: Html = "<a href='./{contents_file}'>Contents of {queue}</a>"
-  if shown.number > 1 {
-    links.add(" <a rel='prev' href='./{chapter_file(shown.number - 1)}'>Previous</a>")
+  if number > 1 {
+    links.add(" <a rel='prev' href='./{chapter_file(number - 1)}'>Previous</a>")
   }
 
-  if not shown.is_last {
-    links.add(" <a rel='next' href='./{chapter_file(shown.number + 1)}'>Next</a>")
+  if not is_last {
+    links.add(" <a rel='next' href='./{chapter_file(number + 1)}'>Next</a>")
   }
 
   "<nav>{links}</nav>"

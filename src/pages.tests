@@ -6,7 +6,7 @@ fn heading(title: Str, owner: Str = "", host: Str = "") -> Heading {
 
 fn chapter_of(texts: [Str], number: Int = 1, is_last: Bool = true) -> Text {
   documents = texts.map(text => Document { format: :plain, contents: copy text.bytes })
-  chapter("lp", Chapter { number, is_last, heading: heading("Sales"), documents }).into_text()
+  chapter("lp", Chapter { number, heading: heading("Sales"), documents }, is_last).into_text()
 }
 
 test "the contents link to each chapter, and say who printed it" {
@@ -41,7 +41,7 @@ test "nothing that a sender wrote becomes markup" {
   documents: List<Document> = [Document { format: :plain, contents: copy attack.bytes }]
   for html in [
     contents(queue, [hostile]),
-    chapter(queue, Chapter { number: 1, is_last: true, heading: hostile, documents }),
+    chapter(queue, Chapter { number: 1, heading: hostile, documents }, is_last: true),
   ] {
     expect html.text().contains("&lt;script&gt;") and not html.text().contains("<script")
   }

@@ -7,13 +7,16 @@ import ./spool { Document, Job }
 const max_books = 1_000
 const max_chapters = 100_000  // in all of the books together
 
-pub data Book { chapter_count: Size = 0 }
+// The first `published_count` chapters have had their pages written.
+pub data Book { chapter_count: Size = 0, published_count: Size = 0 }
 
 // What a table of contents says about a chapter.
 pub data Heading { title: Text, owner: Text, host: Text, received: Moment }
 
 // A chapter's data files are kept as they were sent, so that its page can always be made again.
 data Body { documents: List<Document> }
+
+pub data Chapter { number: Int, heading: Heading, documents: List<Document> }
 
 // A book's chapters are numbered from 1.
 type ChapterKey = (QueueName, Int)
@@ -29,6 +32,8 @@ pub State is store.Tables
 pub const database = saved_state.Database<State>.new()
 
 pub State is saved_state.Stored {
+  keeps_jobs = true
+
   // This runs after every change, and nothing is saved if a rule is broken.
   fn rules(before: State, after: State, edit tx: saved_state.Tx) {
     chapters_are_fixed = after.headings.all_old_rows(before.headings, _ => false)
@@ -53,4 +58,18 @@ pub fn State.add_chapter(edit self, queue: QueueName, job: Job, now: Moment) {
 
   @bodies.insert(key, Body { documents: job.documents })
   @books.put(queue, book)
+}
+
+pub fn State.chapter(self, queue: QueueName, number: Int) -> Chapter {
+  heading = @headings.get((queue, number)) else panic("the book has this chapter")
+  body = @bodies.get((queue, number)) else panic("a heading is saved with its body")
+  Chapter { number, heading, documents: body.documents }
+}
+
+pub fn State.headings_through(self, queue: QueueName, last: Int) -> List<Heading> {
+  @headings.all().under(queue).through((queue, last)).values()
+}
+
+pub fn State.mark_published(edit self, queue: QueueName, published_count: Size) {
+  @books.put(queue, Book { ..@book(queue), published_count })
 }

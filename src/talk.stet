@@ -5,6 +5,7 @@ import server/listener
 import server/rules
 import ./control
 import ./protocol { QueueName, Subcommand }
+import ./publisher
 import ./refusal { Refusal }
 import ./spool { Job, Spool }
 import ./state { database }
@@ -105,7 +106,10 @@ fn acknowledge(edit connection: listener.Connection) {
 }
 
 fn save(queue: QueueName, job: Job) {
-  database.change(rules.no_caller(), (state, tx) => state.add_chapter(queue, job, tx.now))
+  database.change(rules.no_caller(), (state, tx) => {
+    state.add_chapter(queue, job, tx.now)
+    publisher.schedule(edit tx, queue)
+  })
 }
 
 // The protocol has no message for the end of a connection.

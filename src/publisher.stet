@@ -1,0 +1,88 @@
+// Keeps each book's folder up to date with its saved chapters. That's background work, which is
+// saved along with a chapter, so it's tried again after a crash or a full disk.
+import cores
+import error
+import io
+import json { Json }
+import markup
+import tasks
+import server/jobs
+import server/saved_state { Tx }
+import server/store
+import ./pages
+import ./protocol { QueueName }
+import ./state { State, database }
+
+data Update { queue: QueueName }
+Update is Json { is_saved = true }
+
+// A book has at most one update, so two tasks never write its pages at once.
+data Updates {}
+
+Updates is jobs.Queue {
+  name = "book updates"
+  Value = Update
+}
+
+const options: jobs.Options = jobs.Options {
+  waits: [1s, 5s, 30s],
+  give_up: :not_ever,
+  max_concurrent: 2,
+  try_timeout: forever,  // A large book whose folder was deleted takes a long time.
+  limits: tasks.Limits { cpu: :per_slice(1m) },
+}
+
+// Call this in each change that adds a chapter.
+pub fn schedule(edit tx: Tx, queue: QueueName) {
+  if Updates {}.count_for(tx, queue) == 0 { Updates {}.add(edit tx, queue, Update { queue }) }
+}
+
+// This goes on until the server stops.
+pub fn run(books: Path) {
+  Updates {}.run(
+    database,
+    :exact,
+    job => publish(books, job.value.queue) catch io.Error(e) { fail e.error() },
+    finish,
+    options,
+  )
+}
+
+// Returns the number of chapters that the folder now has.
+fn publish(books: Path, queue: QueueName) -> Size {
+  book = database.state().book(queue)
+  folder: Path = "{books}/{pages.folder_name(queue)}"
+  io.make_folders(folder)
+  present = Set.of(io.list_names(folder))
+
+  // Going backward, with the contents last, a reader is never offered a page that isn't there yet.
+  // The chapter that used to be the last one is written again, since it needs a link to the next.
+  for number in reverse 1..=book.chapter_count {
+    file = pages.chapter_file(number)
+    if number < book.published_count and present.has(file) { continue }
+    chapter = store.read_state(database.state(), state => state.chapter(queue, number))
+    is_last = number == book.chapter_count
+    save_page("{folder}/{file}", () => pages.chapter(queue, chapter, is_last))
+  }
+
+  headings =
+    store.read_state(database.state(), state => state.headings_through(queue, book.chapter_count))
+  save_page("{folder}/{pages.contents_file}", () => pages.contents(queue, headings))
+  book.chapter_count
+}
+
+// A long page is laid out on another core, so that senders don't wait for it.
+fn save_page(path: Path, lay_out: pure fn() -> Html) {
+  text = cores.compute(() => Frozen.of(lay_out().into_text()))
+    else fail error.other("the page wasn't laid out")
+  io.save(path, text)
+}
+
+fn finish(edit state: State, edit tx: Tx, update: Update, published_count: Size) {
+  state.mark_published(update.queue, published_count)
+
+  // More chapters may have arrived while the pages were being written.
+  if state.book(update.queue).chapter_count > published_count {
+    Updates {}.add(edit tx, update.queue, update)
+  }
+}
