@@ -1,7 +1,7 @@
 // These tests run the real main on a simulated network, disk and clock.
 import server/scenarios {
-  checkpoint, close, count_writes_containing, send_sigterm, write_bytes, read_file, remove_file,
-  wait, write_bytes_until,
+  checkpoint, close, count_writes_containing, power_loss, send_sigterm, set_disk_fault, start,
+  write_bytes, read_file, remove_file, wait, write_bytes_until,
 }
 
 with scenarios
@@ -210,5 +210,113 @@ test "deleted pages come back with the book's next chapter" {
 
     expect print("c", "three")
     expect read_book() == [("a", "one"), ("b", "two"), ("c", "three")]
+  })
+}
+
+// ## Senders at the same time, and failures
+
+test "senders that take turns byte by byte, with the same file names, don't mix their text" {
+  with_server(() => {
+    senders = ["ann", "bob", "cat"]
+    for sender in senders { begin(sender) }
+
+    for at in 0..job("ann", "text of ann").size {
+      for sender in senders {
+        _ = write_bytes(sender, job(sender, "text of {sender}")[at..=at], 10ms)
+      }
+    }
+
+    expect read_book() == senders.map(sender => (copy sender, "text of {sender}"))
+  })
+}
+
+test "one sender's files neither complete nor abort another's job" {
+  with_server(() => {
+    for sender in ["ann", "bob"] { begin(sender) }
+
+    send_file("ann", control_file("Jann\nfdfA\n"))
+    send_file("bob", data_file("dfA", "text of bob"))
+    expect send("bob", abort) == accepted
+    expect chapter_count() == 0
+
+    send_file("ann", data_file("dfA", "text of ann"))
+    expect read_book() == [("ann", "text of ann")]
+  })
+}
+
+// With `only: []` there are no faults, and just the order of the server's tasks changes.
+test "jobs that end at the same time each get a chapter" {
+  with_server(() => {
+    results = simulate(only: [], () => tasks.map_index(3, i => print("job {i}", "text {i}")))
+    expect results == [true, true, true]
+    expect read_book().sorted() == List.filled_by(3, i => ("job {i}", "text {i}"))
+  })
+}
+
+test "a chapter that arrives while pages are being written is published too" {
+  with_server(() => {
+    set_disk_fault(:slow(300ms))
+    expect print("a", "one") and print("b", "two") and print("c", "three")
+    wait(1m)
+    expect read_book() == [("a", "one"), ("b", "two"), ("c", "three")]
+  })
+}
+
+test "a job that can't be saved is refused, so its sender can try again" {
+  with_server(() => {
+    expect print("a", "one")
+    set_disk_fault(:full)
+    expect send("vax", "\u{2}lp\n{job("b", "two")}") == accepted.repeat(4) + refused
+
+    set_disk_fault(:ok)
+    expect print("b", "two")
+    expect read_book() == [("a", "one"), ("b", "two")]
+  })
+}
+
+test "a shutdown lets a job that's under way finish" {
+  with_server(() => {
+    begin("vax")
+    send_file("vax", data_file("dfA", "text"))
+    _ = tasks.all(
+      () => send_sigterm(),
+      () => {
+        wait(1s)
+        send_file("vax", control_file("Jlast\nfdfA\n"))
+      },
+    )
+
+    start([])
+    expect read_book() == [("last", "text")]
+  })
+}
+
+// This runs many times, with a crash, a power loss, a full disk or a failed sync at each write.
+test "whatever fails, a job is a whole chapter or none, and an acknowledged one is kept" {
+  set_time_limit(120s)
+  with_server(() => {
+    expect print("a", "one")
+    was_acknowledged = simulate(() => {
+      result = print("b", "two")
+      wait(1s)
+      result
+    })
+
+    wait(1m)  // A page that couldn't be written is tried again in this time.
+    book = read_book()
+    if book.size == 1 {
+      expect book == [("a", "one")] and not was_acknowledged
+    } else {
+      expect book == [("a", "one"), ("b", "two")]
+    }
+
+    expect chapter_count() == book.size
+    expect page("lp/chapter-0001.html").contains("Next") == (book.size == 2)
+
+    // What was recovered is a sound base for later chapters.
+    expect print("c", "three")
+    power_loss()
+    start([])
+    expect read_book() == book + [("c", "three")]
   })
 }
