@@ -77,6 +77,9 @@ fn Printer.print(edit self, text: Str) {
 // Reports print a line again to make it bold or to underline it, and we show it once. A pass that
 // would hide other text goes on a line of its own.
 fn Printer.strike(edit self, pass: [Char]) {
+  if is_underline_of(pass, @line) { return }
+  if is_underline_of(@line, pass) { @line.clear() }
+
   overlap = min(pass.size, @line.size)
   var merged = List<Char>()
   for i in 0..overlap { merged.push(overprint(@line[i], pass[i]) else break) }
@@ -89,6 +92,15 @@ fn Printer.strike(edit self, pass: [Char]) {
 
     @line.extend(pass[overlap..])
   }
+}
+
+// An underline is dropped whole, or it would show in the gaps between words.
+fn is_underline_of(marks: [Char], text: [Char]) -> Bool {
+  for i in 0..min(marks.size, text.size) {
+    if marks[i] == '_' and text[i] is not ' ' | '_' { return marks.all(mark => mark is ' ' | '_') }
+  }
+
+  false
 }
 
 // Returns what two characters in one column read as, or none if one would hide the other.

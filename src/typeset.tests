@@ -14,7 +14,12 @@ test "a form feed starts a page, and blank paper is left out" {
 test "bold and underlined text is shown once" {
   expect plain("T\u{8}To\u{8}o _\u{8}d_\u{8}o i\u{8}_t\u{8}_\n") == "To do it\n"
   expect plain("TOTAL\rTOTAL\r_____\n") == "TOTAL\n"
-  expect plain("NAME\r      ____\r       12\n") == "NAME  _12_\n"
+  expect plain(each("NET PAY\r________\n", "________\rNET PAY\n")) == "NET PAY\n"
+}
+
+test "underscores that underline nothing are kept" {
+  expect plain("NAME\r      ____\n") == "NAME  ____\n"
+  expect plain("NET_PAY\rNET_PAY\r         12\n") == "NET_PAY  12\n"
 }
 
 test "a line that's printed over other text gets a line of its own" {
