@@ -15,6 +15,8 @@ pub fn chapter_file(number: Int) -> Text { "chapter-{number.zero_pad(4)}.html" }
 // Any other character is written as ~ and its code, so each queue has a folder of its own, with a
 // name that isn't special in a path or a link.
 pub fn folder_name(queue: QueueName) -> Text {
+  claim not result.is_empty() and every byte in result.bytes { byte is not '/' | '\\' | '.' }
+
   var name = ""
   for byte in queue.bytes {
     if byte is 'a'..='z' | '0'..='9' | '-' | '_' {

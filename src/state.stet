@@ -38,7 +38,9 @@ pub State is saved_state.Stored {
   fn rules(before: State, after: State, edit tx: saved_state.Tx) {
     chapters_are_fixed = after.headings.all_old_rows(before.headings, _ => false)
       and after.bodies.all_old_rows(before.bodies, _ => false)
-    tx.guard_rule("a chapter is never changed or removed", chapters_are_fixed)
+    kept_chapters_are_fixed =
+      tx.keeps_rule("a chapter is never changed or removed", chapters_are_fixed)
+    proved require kept_chapters_are_fixed
   }
 }
 
@@ -46,6 +48,14 @@ pub State is saved_state.Stored {
 pub fn State.book(self, queue: QueueName) -> Book { @books.get(queue) else Book {} }
 
 pub fn State.add_chapter(edit self, queue: QueueName, job: Job, now: Moment) {
+  // The job becomes its book's next chapter.
+  spec number = (old @books.row(queue)?.chapter_count else 0) + 1
+  claim @books.row(queue) is some(book) and book.chapter_count == number
+  claim @bodies.row((queue, number)) is some(body) and body.documents == job.documents
+  claim @headings.row((queue, number)) is some(heading)
+    and heading.title == job.control.title
+    and heading.owner == job.control.owner
+
   var book = @book(queue)
   book.chapter_count += 1
   key = (queue, book.chapter_count)

@@ -3,6 +3,7 @@ import error
 import net
 import server/listener
 import server/rules
+import server/saved_state
 import ./control
 import ./protocol { QueueName, Subcommand }
 import ./publisher
@@ -60,13 +61,27 @@ fn receive_jobs(edit connection: listener.Connection, queue: QueueName) {
   acknowledge(edit connection)
   loop {
     if waiting.is_empty() { connection.mark_idle() }
-    line = connection.read_line(max_line_size)
-    subcommand = protocol.parse_subcommand(line) else fail Refusal.bad_command
-
-    // The sender deletes its copy once the last file is acknowledged, so save the job first.
-    if run_subcommand(edit connection, edit waiting, subcommand) is some(job) { save(queue, job) }
-    acknowledge(edit connection)
+    answer_subcommand(edit connection, edit waiting, queue)
   }
+}
+
+fn answer_subcommand(edit connection: listener.Connection, edit waiting: Spool, queue: QueueName) {
+  // The sender deletes its copy once the last file is acknowledged, so the job is saved first.
+  claim before acknowledge(_) {
+    every run_subcommand(_, _, _) returned completed {
+      if completed is some(job) { save(queue, job) returned _ }
+    }
+  }
+
+  // Nothing is saved but a job that has just been completed, and that only once.
+  claim before save(_, job) {
+    run_subcommand(_, _, _) returned some(job) and not save called
+  }
+
+  line = connection.read_line(max_line_size)
+  subcommand = protocol.parse_subcommand(line) else fail Refusal.bad_command
+  if run_subcommand(edit connection, edit waiting, subcommand) is some(job) { save(queue, job) }
+  acknowledge(edit connection)
 }
 
 // Returns the job that the subcommand completes, if any.
@@ -75,6 +90,8 @@ fn run_subcommand(
   edit waiting: Spool,
   subcommand: Subcommand,
 ) -> Job? {
+  claim if subcommand is :abort { succeeds and result is none and waiting.is_empty() }
+
   match subcommand {
     :abort => {
       waiting = Spool()
@@ -93,6 +110,10 @@ fn run_subcommand(
 
 // Asks for the file that was announced, and reads it and the zero byte that marks its end.
 fn receive_file(edit connection: listener.Connection, size: Size) -> List<u8> {
+  claim if succeeds {
+    result.size == size and connection.consumed == old connection.consumed + result + [0]
+  }
+
   if size == 0 { fail Refusal.unknown_size }
   acknowledge(edit connection)
   contents = connection.read_exact(size)
@@ -106,6 +127,8 @@ fn acknowledge(edit connection: listener.Connection) {
 }
 
 fn save(queue: QueueName, job: Job) {
+  claim if succeeds { saved_state.Database.change returned _ }
+
   database.change(rules.no_caller(), (state, tx) => {
     state.add_chapter(queue, job, tx.now)
     publisher.schedule(edit tx, queue)
