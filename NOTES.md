@@ -6,7 +6,8 @@
   is a chapter as soon as its last file is acknowledged, and stays one.
 - **What about a data file of unknown length?** RFC 1179 lets a sender give a size of 0 and end the
   file by closing the connection. That looks just like a dropped connection, so we could never know
-  that the file is whole, and we refuse it.
+  that the file is whole, and we refuse it at once, while the sender is still listening. A file
+  that's really empty is announced in the same way, so it's refused too.
 
 ## Rules that must always hold
 1. A chapter is a whole report: its job's control file, and every data file that it names, arrived
@@ -17,3 +18,25 @@
 5. Once the server has acknowledged my job, its chapter is in the book and stays as it is, even
    after a crash or a power failure.
 6. Nothing that's printed can run as markup in the ebook, or write a file outside its book's folder.
+
+## Other rules
+- A queue's name is 1 to 64 printable ASCII characters with no spaces, and case is ignored. In its
+  folder's name, anything but a letter, a digit, `-` or `_` is `~` and a hex code, as in `sys~24print`.
+- A book begins with its first chapter, and chapters are in the order that their jobs were completed.
+- A job's files all have to come on one connection. After an abort, the connection can go on.
+- A refusal is the byte 1, and ends the connection. The log says why, and names no job or queue.
+- A job that's sent twice is two chapters, even if the sender only missed our acknowledgement.
+- A data file that's named several times, for copies, is shown once.
+- A data file is refused if one of the same name is still waiting on that connection.
+- A job with no name is "Untitled". A title, an owner or a host is cut to 200 bytes. Times are in UTC.
+- Each line of text is read as UTF-8, or else as Latin-1. In a file with no LF, CR ends a line.
+- Text that's overprinted for bold or underlining is shown once, plain. A line that's printed over
+  different text gets a line of its own, but after a backspace the later character wins.
+- Other control characters than tabs are dropped, and so are blank pages, and blank lines at the top
+  and bottom of a page.
+- Pages are written just after a job is acknowledged, or at the next start if the server stops first.
+  Pages that were deleted come back with the book's next chapter.
+- A control file may have 64 KiB. A connection may have 64 control files, 256 data files and 16 MiB
+  of text waiting, and may be silent for five minutes.
+- The server takes 1,000 books and 100,000 chapters in all, and then refuses jobs.
+- It takes one sender at a time for each 96 MiB of its memory limit, and turns others away.
