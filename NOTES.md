@@ -8,6 +8,11 @@
   file by closing the connection. That looks just like a dropped connection, so we could never know
   that the file is whole, and we refuse it at once, while the sender is still listening. A file
   that's really empty is announced in the same way, so it's refused too.
+- **Whose is a file, when two jobs overlap on one connection and use the same name for it?** Only
+  its name ties a data file to a job, so we refuse a second data file, or a second control file, for
+  a name that's still waiting. One overlap can't be seen: one job's control file and another job's
+  data file, before either of their partners. Those are the very bytes of one ordinary job, so we
+  pair them. Rule 4 relies on a sender's not doing that.
 
 ## Rules that must always hold
 1. A chapter is a whole report: its job's control file, and every data file that it names, arrived
@@ -27,7 +32,8 @@
 - A refusal is the byte 1, and ends the connection. The log says why, and names no job or queue.
 - A job that's sent twice is two chapters, even if the sender only missed our acknowledgement.
 - A data file that's named several times, for copies, is shown once.
-- A data file is refused if one of the same name is still waiting on that connection.
+- A data file is refused if one of the same name is still waiting on that connection. So is a
+  control file that names a data file which a waiting control file also names.
 - A job with no name is "Untitled". A title, an owner or a host is cut to 200 bytes. Times are in UTC.
 - Each line of text is read as UTF-8, or else as Latin-1. In a file with no LF, CR ends a line.
 - Text that's overprinted for bold or underlining is shown once, plain. A line that's printed over

@@ -244,6 +244,21 @@ test "one sender's files neither complete nor abort another's job" {
   })
 }
 
+test "a job that names a waiting job's file is refused, and gets none of its text" {
+  with_server(() => {
+    begin("vax")
+    send_file("vax", control_file("JA\nfdfA\nfdfB\n"))
+    send_file("vax", data_file("dfA", "text of A"))
+
+    since = checkpoint()
+    rest = [control_file("JB\nfdfA\n"), data_file("dfA", "text of B"), data_file("dfB", "more")]
+    reply = write_bytes("vax", rest.join(""), 10s)
+    expect reply.bytes() == accepted + refused
+    expect reply.is_closed() and since.was_logged("another job")
+    expect read_book() == [] and count_writes_containing("text of") == 0
+  })
+}
+
 // With `only: []` there are no faults, and just the order of the server's tasks changes.
 test "jobs that end at the same time each get a chapter" {
   with_server(() => {

@@ -9,4 +9,5 @@ pub table Refusal  | reason: Literal {
   too_large        | "it's too large"
   too_many_files   | "it has too many files"
   repeated_file    | "two of its data files have the same name"
+  contested_file   | "it names a data file that another job is still waiting to print"
 }

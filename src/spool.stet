@@ -20,6 +20,24 @@ pub type Spool { controls: List<Control> = [], files: Files = Map() }
   // No job is left waiting once all of its files are here.
   claim every control in @controls { not is_whole(control, @files) }
 
+  // A file never has two jobs waiting for it.
+  claim every i, control in @controls {
+    every j in 0..i { not share_a_file(@controls[j], control) }
+  }
+
+spec fn share_a_file(a: Control, b: Control) -> Bool {
+  any print in a.prints { b.prints.any(other => other.file == print.file) }
+}
+
+// Each of these jobs still has the files that had arrived for it, with the same text.
+spec fn keep_their_files(controls: [Control], files: Files, earlier: Files) -> Bool {
+  every control in controls {
+    every print in control.prints {
+      if earlier.has(print.file) { files.get(print.file) == earlier.get(print.file) }
+    }
+  }
+}
+
 spec fn is_whole(control: Control, files: Files) -> Bool {
   every print in control.prints { files.has(print.file) }
 }
@@ -78,14 +96,26 @@ pub fn Spool.check_room_for_data(self, name: FileName, size: Int) fails Refusal 
 // ## Once it has arrived whole
 
 // Returns the control file's job, if all of its data files are here.
-pub fn Spool.add_control(edit self, take control: Control) -> Job? {
-  claim (result is not none) == is_whole(old control, old @files)
-  claim match result {
-    some(job) => job.control == old control
-      and is_made_from(job, old @files)
-      and is_rest_of(@files, old @files, job)
-      and @controls == old @controls
-    none => @controls == old @controls + [old control] and identical(@files, old @files)
+pub fn Spool.add_control(edit self, take control: Control) -> Job? fails Refusal {
+  claim fails == any waiting in old @controls { share_a_file(waiting, old control) }
+  claim if succeeds { (result is not none) == is_whole(old control, old @files) }
+  claim if succeeds {
+    match result {
+      some(job) => job.control == old control
+        and is_made_from(job, old @files)
+        and is_rest_of(@files, old @files, job)
+        and @controls == old @controls
+      none => @controls == old @controls + [old control] and identical(@files, old @files)
+    }
+  }
+
+  // A job that's waiting never loses its text to another.
+  claim keep_their_files(@controls, @files, old @files)
+
+  // With two jobs for one name, we couldn't tell which of them a file belongs to.
+  named = Set.of(control.prints.map(print => print.file))
+  if @controls.any(waiting => waiting.prints.any(print => named.has(print.file))) {
+    fail Refusal.contested_file
   }
 
   if has_all_files(control, @files) { return take_job(control, edit @files) }
@@ -95,6 +125,7 @@ pub fn Spool.add_control(edit self, take control: Control) -> Job? {
 
 // Returns the job that was waiting for just this file, if there is one.
 pub fn Spool.add_data(edit self, name: FileName, take contents: List<u8>) -> Job? {
+  proved require not @files.has(name)
   spec arrived = with_file(old @files, name, old contents)
   claim (result is not none) == any control in old @controls { is_whole(control, arrived) }
   claim match result {
@@ -104,6 +135,9 @@ pub fn Spool.add_data(edit self, name: FileName, take contents: List<u8>) -> Job
       and is_permutation(@controls + [job.control], old @controls)
     none => @controls == old @controls and identical(@files, arrived)
   }
+
+  // A job that's still waiting never loses its text to another, or has it replaced.
+  claim keep_their_files(@controls, @files, old @files)
 
   @files.put(name, contents)
   at = try @controls.find_where(control => has_all_files(control, @files))

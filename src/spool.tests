@@ -46,10 +46,16 @@ test "jobs whose files are interleaved each get their own" {
 test "a later job that uses the same file name waits for its own text" {
   var spool = Spool()
   expect spool.send_control("fa\n") is none
-  expect spool.send_control("fa\n") is none
   expect spool.send_data("a", "first") == some(["first"])
   expect spool.send_control("fa\n") is none
   expect spool.send_data("a", "second") == some(["second"])
+}
+
+test "two waiting jobs can't name one file, whether or not it has arrived" {
+  var spool = Spool()
+  _ = spool.send_control("fa\nfb\n")
+  if each(false, true) { _ = spool.send_data("a", "first") }
+  expect spool.send_control(each("fa\n", "fb\n", "fc\nra\n", "fa\nfb\n")) fails :contested_file
 }
 
 test "a file can't replace one that's waiting" {
@@ -74,9 +80,9 @@ test "a spool holds 256 data files and 64 control files" {
   expect spool.send_data("one more", "") fails :too_many_files
 
   expect spool.check_room_for_control((64 << 10) + 1) fails :too_large
-  for _ in 0..64 {
+  for i in 0..64 {
     spool.check_room_for_control(64 << 10)
-    _ = spool.send_control("fmissing\n")
+    _ = spool.send_control("fmissing{i}\n")
   }
 
   expect spool.check_room_for_control(9) fails :too_many_files
