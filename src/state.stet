@@ -41,8 +41,48 @@ pub State is saved_state.Stored {
     kept_chapters_are_fixed =
       tx.keeps_rule("a chapter is never changed or removed", chapters_are_fixed)
     proved require kept_chapters_are_fixed
+
+    counts_never_fall = after.books.all_changes(before.books, (queue, _, _) => {
+      after.book(queue).chapter_count >= before.book(queue).chapter_count
+    })
+
+    kept_counts_never_fall = tx.keeps_rule("a book's count never falls", counts_never_fall)
+    proved require kept_counts_never_fall
+
+    counted_are_saved = after.books.all_changes(before.books, (queue, _, _) => {
+      added = after.book(queue).chapter_count - before.book(queue).chapter_count
+      after.headings.count_under(queue) - before.headings.count_under(queue) == added
+        and after.bodies.count_under(queue) - before.bodies.count_under(queue) == added
+    })
+
+    kept_counted_are_saved = tx.keeps_rule("a chapter that's counted is saved", counted_are_saved)
+    proved require kept_counted_are_saved
+
+    saved_are_counted = after.headings.all_changes(
+      before.headings,
+      (key, _, _) => after.counts(key),
+    ) and after.bodies.all_changes(before.bodies, (key, _, _) => after.counts(key))
+    kept_saved_are_counted = tx.keeps_rule("a chapter that's saved is counted", saved_are_counted)
+    proved require kept_saved_are_counted
+
+    // The rules above only look at what has changed. This is what they add up to.
+    if not tx.skips_proof {
+      proved require if before.counts_match() { after.counts_match() }
+    }
   }
 }
+
+fn State.counts(self, key: ChapterKey) -> Bool { 1 <= key.1 <= @book(key.0).chapter_count }
+
+// A book's saved chapters are numbered from 1 to its count, and each has its heading and its body.
+spec fn State.counts_match(self) -> Bool {
+  every key: ChapterKey {
+    is_counted = 1 <= key.1 <= (@books.row(key.0)?.chapter_count else 0)
+    (@headings.row(key) is not none) == is_counted and (@bodies.row(key) is not none) == is_counted
+  }
+}
+
+pub proof fn counts_match_at_first() { claim State {}.counts_match() }
 
 // A queue that has never had a job has an empty book.
 pub fn State.book(self, queue: QueueName) -> Book { @books.get(queue) else Book {} }

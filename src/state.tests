@@ -1,0 +1,65 @@
+import ./control { Control }
+
+fn job(title: Str) -> Job {
+  Job {
+    control: Control { title, owner: "ann", host: "vax", prints: [] },
+    documents: [Document { format: :plain, contents: copy title.bytes }],
+  }
+}
+
+const heading = Heading { title: "forged", owner: "", host: "", received: Moment.epoch() }
+
+// Makes a change to a book of two chapters, and returns the rule that it breaks. The server never
+// breaks one, so nothing else would notice if a rule were weakened.
+fn broken_by(change: fn(edit State)) -> Text? {
+  var before = State {}
+  for title in ["one", "two"] { before.add_chapter("lp", job(title), Moment.epoch()) }
+
+  var after = copy before, tx = saved_state.fake_tx("", Moment.epoch())
+  change(edit after)
+  saved_state.run_rules(before, after, edit tx)
+  tx.broken_rule.map(name => "{name}")
+}
+
+test "chapters may be added and published" {
+  expect broken_by(state => state.add_chapter(each("lp", "new"), job("three"), Moment.epoch()))
+    is none
+  expect broken_by(state => state.mark_published("lp", 2)) is none
+}
+
+test "a chapter can't be changed or removed" {
+  rule = some("a chapter is never changed or removed")
+  expect broken_by(state => state.headings.put(("lp", 1), heading)) == rule
+  expect broken_by(state => state.headings.remove(("lp", 2))) == rule
+  expect broken_by(state => state.bodies.put(("lp", 1), Body { documents: [] })) == rule
+  expect broken_by(state => state.bodies.remove(("lp", 2))) == rule
+}
+
+test "a book's count can't fall" {
+  rule = some("a book's count never falls")
+  expect broken_by(state => state.books.put("lp", Book { chapter_count: 1 })) == rule
+  expect broken_by(state => state.books.remove("lp")) == rule
+}
+
+test "a count can't take in a chapter that lacks its heading or its body" {
+  (has_heading, has_body) = each((false, false), (true, false), (false, true))
+  expect broken_by(state => {
+    state.books.put("lp", Book { chapter_count: 3 })
+    if has_heading { state.headings.put(("lp", 3), heading) }
+    if has_body { state.bodies.put(("lp", 3), Body { documents: [] }) }
+  }) == some("a chapter that's counted is saved")
+}
+
+test "a count can't skip a number" {
+  expect broken_by(state => {
+    state.books.put("lp", Book { chapter_count: 3 })
+    state.add_chapter("lp", job("four"), Moment.epoch())
+  }) == some("a chapter that's counted is saved")
+}
+
+test "a heading or a body can't be saved outside its book's count" {
+  key: ChapterKey = each(("lp", 0), ("lp", 3), ("new", 1))
+  rule = some("a chapter that's saved is counted")
+  expect broken_by(state => state.headings.put(key, heading)) == rule
+  expect broken_by(state => state.bodies.put(key, Body { documents: [] })) == rule
+}
