@@ -9,8 +9,12 @@ import server/listener
 import server/saved_state
 import server/saved_state_disk
 import ./publisher
-import ./state { database }
+import ./state { State, database }
 import ./talk
+
+// There's one way for a chapter to be saved, so the claims along it cover them all.
+claim never uses State.add_chapter except [talk.save]
+claim never uses talk.save except [talk.answer_subcommand]
 
 data Options is cli.Cli {
   listen: net.Address,  // where to take print jobs (senders usually expect port 515)

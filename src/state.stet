@@ -87,14 +87,32 @@ pub proof fn counts_match_at_first() { claim State {}.counts_match() }
 // A queue that has never had a job has an empty book.
 pub fn State.book(self, queue: QueueName) -> Book { @books.get(queue) else Book {} }
 
-pub fn State.add_chapter(edit self, queue: QueueName, job: Job, now: Moment) {
-  // The job becomes its book's next chapter.
-  spec number = (old @books.row(queue)?.chapter_count else 0) + 1
-  claim @books.row(queue) is some(book) and book.chapter_count == number
-  claim @bodies.row((queue, number)) is some(body) and body.documents == job.documents
-  claim @headings.row((queue, number)) is some(heading)
+// The job is its book's next chapter, and nothing else differs from `earlier`.
+pub spec fn State.adds_chapter_to(
+  self,
+  earlier: State,
+  queue: QueueName,
+  job: Job,
+  now: Moment,
+) -> Bool {
+  number = (earlier.books.row(queue)?.chapter_count else 0) + 1
+  @books.row(queue) is some(book)
+    and book.chapter_count == number
+    and book.published_count == (earlier.books.row(queue)?.published_count else 0)
+    and @bodies.row((queue, book.chapter_count)) is some(body)
+    and body.documents == job.documents
+    and @headings.row((queue, book.chapter_count)) is some(heading)
     and heading.title == job.control.title
     and heading.owner == job.control.owner
+    and heading.host == job.control.host
+    and heading.received == now
+    and @books.differs_only_at(earlier.books, queue)
+    and @headings.differs_only_at(earlier.headings, (queue, book.chapter_count))
+    and @bodies.differs_only_at(earlier.bodies, (queue, book.chapter_count))
+}
+
+pub fn State.add_chapter(edit self, queue: QueueName, job: Job, now: Moment) {
+  claim @adds_chapter_to(old self, queue, job, now)
 
   var book = @book(queue)
   book.chapter_count += 1

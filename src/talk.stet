@@ -9,7 +9,7 @@ import ./protocol { QueueName, Subcommand }
 import ./publisher
 import ./refusal { Refusal }
 import ./spool { Job, Spool }
-import ./state { database }
+import ./state { State, database }
 
 const max_line_size = 1_024
 
@@ -37,6 +37,13 @@ pub fn handle_connection(edit connection: listener.Connection) {
 }
 
 fn run_command(edit connection: listener.Connection) {
+  // Jobs go to the queue that the connection's command names.
+  claim before receive_jobs(_, queue) {
+    any listener.Connection.read_line(_, _) returned line {
+      protocol.parse_command(line) is some(:receive_jobs(named)) and named == queue
+    }
+  }
+
   connection.mark_idle()  // A shutdown doesn't wait for a sender that hasn't begun.
   line = connection.read_line(max_line_size)
   match protocol.parse_command(line) else fail Refusal.bad_command {
@@ -57,6 +64,8 @@ fn queue_state(queue: QueueName) -> Text {
 
 // This goes on until the connection ends, and whatever is left in the spool is then dropped.
 fn receive_jobs(edit connection: listener.Connection, queue: QueueName) {
+  claim before answer_subcommand(_, _, book) { book == queue }
+
   var waiting = Spool()
   acknowledge(edit connection)
   loop {
@@ -74,8 +83,8 @@ fn answer_subcommand(edit connection: listener.Connection, edit waiting: Spool, 
   }
 
   // Nothing is saved but a job that has just been completed, and that only once.
-  claim before save(_, job) {
-    run_subcommand(_, _, _) returned some(job) and not save called
+  claim before save(book, job) {
+    book == queue and run_subcommand(_, _, _) returned some(job) and not save called
   }
 
   line = connection.read_line(max_line_size)
@@ -127,9 +136,18 @@ fn acknowledge(edit connection: listener.Connection) {
 }
 
 fn save(queue: QueueName, job: Job) {
-  claim if succeeds { saved_state.Database.change returned _ }
+  // The store has confirmed one change, which is the one that adds this job to this queue.
+  claim if succeeds {
+    saved_state.Database.change returned _ and State.add_chapter(_, queue, job, _) returned _
+  }
+
+  claim saved_state.Database.change.calls.size <= 1
 
   database.change(rules.no_caller(), (state, tx) => {
+    // That change saves nothing else, and has the chapter's pages written.
+    claim state.adds_chapter_to(old state, queue, job, old tx.now)
+    claim publisher.schedule(_, queue) returned _
+
     state.add_chapter(queue, job, tx.now)
     publisher.schedule(edit tx, queue)
   })
