@@ -25,6 +25,11 @@ pub const options: listener.Options = listener.Options {
 
 // A refusal ends the connection, since we can't tell what the sender would take to be next.
 pub fn handle_connection(edit connection: listener.Connection) {
+  // A failure is never answered as a success.
+  claim before listener.Connection.send(_, reply) {
+    if run_command failed _ { reply == [1] }
+  }
+
   run_command(edit connection) catch e {
     match e {
       listener.EndReason(reason) => fail reason
@@ -66,6 +71,14 @@ fn queue_state(queue: QueueName) -> Text {
 fn receive_jobs(edit connection: listener.Connection, queue: QueueName) {
   claim before answer_subcommand(_, _, book) { book == queue }
 
+  // A connection begins with no files.
+  claim before answer_subcommand(_, spool, _) { answer_subcommand called or spool.is_empty() }
+
+  // Until a job is whole, nothing about it reaches the store, a file or the log.
+  claim never uses saved_state.Store except [save]
+  claim never uses files except [save]
+  claim never uses Log except [save]
+
   var waiting = Spool()
   acknowledge(edit connection)
   loop {
@@ -79,6 +92,22 @@ fn answer_subcommand(edit connection: listener.Connection, edit waiting: Spool, 
   claim before acknowledge(_) {
     every run_subcommand(_, _, _) returned completed {
       if completed is some(job) { save(queue, job) returned _ }
+    }
+  }
+
+  // Nor does any helper answer early: once a file is being read, nothing is sent until then.
+  claim before listener.Connection.send(_, _) {
+    if listener.Connection.read_exact called {
+      any run_subcommand(_, _, _) returned completed {
+        if completed is some(job) { save(queue, job) returned _ }
+      }
+    }
+  }
+
+  // What's run is the subcommand that was sent.
+  claim before run_subcommand(_, _, subcommand) {
+    any listener.Connection.read_line(_, _) returned line {
+      protocol.parse_subcommand(line) == some(subcommand)
     }
   }
 
@@ -100,6 +129,28 @@ fn run_subcommand(
   subcommand: Subcommand,
 ) -> Job? {
   claim if subcommand is :abort { succeeds and result is none and waiting.is_empty() }
+
+  // The spool gets the whole file that was announced, under the name that it was announced with.
+  claim before Spool.add_data(_, name, contents) {
+    subcommand is :data_file(size, announced)
+      and name == announced
+      and receive_file(_, size) returned contents
+  }
+
+  claim before Spool.add_control(_, added) {
+    subcommand is :control_file(size) and any receive_file(_, read_size) returned contents {
+      read_size == size and control.parse(contents) returned added
+    }
+  }
+
+  // The answer is the spool's, so no job is made up or dropped.
+  claim if succeeds {
+    match subcommand {
+      :abort => true
+      :control_file(_) => last Spool.add_control returned completed and completed == result
+      :data_file(_, _) => last Spool.add_data returned completed and completed == result
+    }
+  }
 
   match subcommand {
     :abort => {
