@@ -8,3 +8,5 @@ limits src/main.stet
   nobody may use saved_state.Tx.skip_proof
   nobody may use saved_state.Tx.rollback
   nobody may use saved_state.Tx.dry_run
+  nobody may use markup.any_html
+  nobody may use system.any_path

@@ -22,6 +22,9 @@ data Options is cli.Cli {
 }
 
 fn run_listener(address: net.Address, books: Path) {
+  // Apart from the store, only the publisher writes files.
+  claim never uses files except [files.read, publisher.publish, saved_state.Store]
+
   has_listened = listener.serve(
     address.host,
     address.port,

@@ -12,13 +12,32 @@ pub const contents_file = "index.html"
 
 pub fn chapter_file(number: Int) -> Text { "chapter-{number.zero_pad(4)}.html" }
 
+// Reads a folder's name back. That's only possible if no two queues share a folder.
+spec fn queue_of(folder: [u8]) -> [Int] {
+  last = folder.last() else return []
+  size = folder.size
+  if size >= 3 and folder[size - 3] == '~' {
+    queue_of(folder[..size - 3]) + [16 * hex_value(folder[size - 2]) + hex_value(last)]
+  } else {
+    queue_of(folder[..size - 1]) + [Int(last)]
+  }
+}
+
+spec fn hex_value(digit: u8) -> Int {
+  if digit <= '9' { digit - '0' } else { digit - 'a' + 10 }
+}
+
 // Any other character is written as ~ and its code, so each queue has a folder of its own, with a
 // name that isn't special in a path or a link.
 pub fn folder_name(queue: QueueName) -> Text {
   claim not result.is_empty() and every byte in result.bytes { byte is not '/' | '\\' | '.' }
+  claim queue_of(result.bytes) == queue.bytes.map(byte => Int(byte))
 
   var name = ""
-  for byte in queue.bytes {
+  for at, byte in queue.bytes {
+    invariant queue_of(name.bytes) == queue.bytes[..at].map(done => Int(done))
+    invariant every i in 0..name.size { name[i] != '~' or i + 3 <= name.size }
+
     if byte is 'a'..='z' | '0'..='9' | '-' | '_' {
       name.push(byte)
     } else {

@@ -48,10 +48,19 @@ pub fn run(books: Path) {
   )
 }
 
+// Text that's put into a Path stays within one name, so these can't lead out of their folders.
+fn book_folder(books: Path, queue: QueueName) -> Path { "{books}/{pages.folder_name(queue)}" }
+fn page_path(folder: Path, file: Str) -> Path { "{folder}/{file}" }
+
 // Returns the number of chapters that the folder now has.
 fn publish(books: Path, queue: QueueName) -> Size {
+  // Nothing is made but this book's folder, and pages in it.
+  claim before io.make_folders(made) { made == book_folder(books, queue) }
+  claim before save_page(into, _, _) { into == book_folder(books, queue) }
+  claim never uses files except [files.read, io.make_folders, save_page, saved_state.Store]
+
   book = database.state().book(queue)
-  folder: Path = "{books}/{pages.folder_name(queue)}"
+  folder = book_folder(books, queue)
   io.make_folders(folder)
   present = Set.of(io.list_names(folder))
 
@@ -62,20 +71,23 @@ fn publish(books: Path, queue: QueueName) -> Size {
     if number < book.published_count and present.has(file) { continue }
     chapter = store.read_state(database.state(), state => state.chapter(queue, number))
     is_last = number == book.chapter_count
-    save_page("{folder}/{file}", () => pages.chapter(queue, chapter, is_last))
+    save_page(folder, file, () => pages.chapter(queue, chapter, is_last))
   }
 
   headings =
     store.read_state(database.state(), state => state.headings_through(queue, book.chapter_count))
-  save_page("{folder}/{pages.contents_file}", () => pages.contents(queue, headings))
+  save_page(folder, pages.contents_file, () => pages.contents(queue, headings))
   book.chapter_count
 }
 
 // A long page is laid out on another core, so that senders don't wait for it.
-fn save_page(path: Path, lay_out: pure fn() -> Html) {
+fn save_page(folder: Path, file: Str, lay_out: pure fn() -> Html) {
+  claim before io.save(path, _, _) { path == page_path(folder, file) }
+  claim never uses files except [io.save]
+
   text = cores.compute(() => Frozen.of(lay_out().into_text()))
     else fail error.other("the page wasn't laid out")
-  io.save(path, text)
+  io.save(page_path(folder, file), text)
 }
 
 fn finish(edit state: State, edit tx: Tx, update: Update, published_count: Size) {
