@@ -335,3 +335,46 @@ test "whatever fails, a job is a whole chapter or none, and an acknowledged one 
     expect read_book() == book + [("c", "three")]
   })
 }
+
+// ## Limits
+
+// A job in pieces, so that a sender can pause between files, in a line, in a file and before its
+// end mark.
+const slow_job: List<Text> = [
+  control_file("Jslow\nfdfA\n"),
+  "\u{3}13 d",
+  "fA\na slow",
+  " report",
+  "\u{0}",
+]
+
+test "a sender may be silent for just under five minutes, again and again" {
+  with_server(() => {
+    begin("vax")
+    var replies = List<u8>()
+    for piece in slow_job {
+      wait(298s)
+      replies.extend(write_bytes("vax", piece, 1s).bytes())
+    }
+
+    expect replies == accepted.repeat(4)
+    expect read_book() == [("slow", "a slow report")]
+  })
+}
+
+test "a sender that's silent for five minutes is cut off, and its job leaves no trace" {
+  sent_count = each(0..slow_job.size)
+  with_server(() => {
+    begin("vax", "payroll")
+    since = checkpoint()
+    _ = write_bytes("vax", slow_job[..sent_count].join(""), 1s)
+    wait(301s)
+    late = write_bytes("vax", slow_job[sent_count..].join(""), 1s)
+    expect late.is_closed() and late.bytes().is_empty()
+    expect chapter_count("payroll") == 0 and since.log_lines().is_empty()
+    expect count_writes_containing("slow") == 0 and count_writes_containing("payroll") == 0
+
+    expect print("again", "all of it", "payroll")
+    expect read_book("payroll") == [("again", "all of it")]
+  })
+}
