@@ -1,0 +1,46 @@
+// What the scripts share: starting the built server, printing to it and reading its books.
+import exec
+import io
+import net
+import tasks
+
+pub fn start_server(port: net.Port) -> exec.Child {
+  program = Env.get("PROGRAM") else panic("PROGRAM isn't set")
+  command = exec.any_program(program, ["--listen", "127.0.0.1:{port}"])
+  :started(server) = exec.start(command, exec.Start { output: :pipe, error: :inherit })
+    else panic("the server didn't start")
+  if Exec.stream(server, :output)?.next() is none { panic("the server didn't start") }
+  server
+}
+
+pub fn is_accepted(server: net.Conn, message: Str) -> Bool {
+  server.add(message.bytes)
+  server.next() is some(reply) and reply == [0]
+}
+
+// Sends a job as lpr does, and returns whether it was accepted.
+pub fn print(port: net.Port, queue: Str, title: Str, text: Str) -> Bool {
+  server = net.connect("127.0.0.1", port)
+  control = "Hvax\nPann\nJ{title}\nfdfA001vax\n"
+  is_accepted(server, "\u{2}{queue}\n")
+    and is_accepted(server, "\u{3}{text.size} dfA001vax\n")
+    and is_accepted(server, "{text}\u{0}")
+    and is_accepted(server, "\u{2}{control.size} cfA001vax\n")
+    and is_accepted(server, "{control}\u{0}")
+}
+
+// Waits for a book to have this many chapters, and returns their pages.
+pub fn read_book(queue: Str, chapter_count: Int) -> List<Text> {
+  contents: Path = "data/books/{queue}/index.html"
+  for _ in 0..600 {
+    if io.exists(contents) and io.read_text(contents).count("<li>") == chapter_count {
+      return List.filled_by(chapter_count, i => {
+        io.read_text("data/books/{queue}/chapter-{(i + 1).zero_pad(4)}.html")
+      })
+    }
+
+    _ = tasks.sleep(100ms)
+  }
+
+  panic("the book wasn't published")
+}
