@@ -135,6 +135,22 @@ test "a queue name that we can't take is refused" {
   with_server(() => { expect ask("\u{2}two words") == refused })
 }
 
+test "the log names no job or queue, whether a job is taken or refused" {
+  with_server(() => {
+    since = checkpoint()
+    expect print("secret title", "secret text", "secret-queue")
+    expect ask("\u{2}secret queue") == refused
+    for bytes in ["\u{4}5 secret\n", control_file("Jsecret\nosecret\n"), data_file("secret", "")] {
+      expect ask("\u{2}secret-queue\n{bytes}").ends_with(refused)
+    }
+
+    set_disk_fault(:full)
+    expect ask("\u{2}secret-queue\n{job("secret title", "secret text")}").ends_with(refused)
+    expect since.was_logged("refused a sender") and since.was_logged("can't save a job")
+    expect not since.was_logged("secret")
+  })
+}
+
 // ## The ebook
 
 // A whole job of one file. Every job has the same file names.

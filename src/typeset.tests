@@ -45,6 +45,22 @@ test "any bytes give text that's safe to show" (contents: List<u8>, format: Form
   }
 }
 
+test "ordinary text comes out exactly as it was sent" (lines: List<Text>, format: Format) {
+  // Each line has a mark at both ends, since blank paper is left out.
+  var text = "", contents = ""
+  for line in lines + [Text.from_latin1(List.filled_by(256, i => u8(i)))] {
+    var shown = "|"
+    for char in line.chars {
+      if char == '\t' or not char.is_unsafe_to_print() { shown.push_char(char) }
+    }
+
+    text.add("{shown}|\n")
+    contents.add(if format is :fortran { " {shown}|\n" } else { "{shown}|\n" })
+  }
+
+  expect typeset(contents, format) == text
+}
+
 type Stroke = letter | space | tab | underscore | line_feed | carriage_return | page_feed
 
 test "however the paper and the carriage move, no letter is lost" (strokes: List<Stroke>) {

@@ -1,6 +1,8 @@
 // Checks the built server, for what a simulation can't show: real sockets, many senders, the
 // largest job and a real kill. It runs in an empty folder, with PROGRAM and PORT set.
 import exec
+import file_details
+import io
 import net
 import settings
 import tasks
@@ -23,6 +25,13 @@ fn check_many_senders(port: net.Port) {
   }
 }
 
+fn check_files_are_private() {
+  for entry in io.walk("data", _ => true) {
+    details = file_details.metadata(entry.path, follow: false) else continue
+    if (details.mode & 0o077) != 0 { panic("other users may read a file") }
+  }
+}
+
 fn main() {
   port = settings.port("PORT") else panic("PORT isn't set")
   first_run = start_server(port)
@@ -39,4 +48,5 @@ fn main() {
   }
 
   if exec.stop(second_run, :term, 10s) is not :exited(0) { panic("the server didn't stop cleanly") }
+  check_files_are_private()
 }
