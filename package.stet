@@ -5,8 +5,10 @@ limits src/main.stet
   may listen on $--listen
   may read $BACKUP_SENT
   may edit $--data, data
+  // These would let a change skip the proofs, or be confirmed without being saved.
   nobody may use saved_state.Tx.skip_proof
   nobody may use saved_state.Tx.rollback
   nobody may use saved_state.Tx.dry_run
+  // These would let what's printed become markup or a path.
   nobody may use markup.any_html
   nobody may use system.any_path

@@ -74,7 +74,12 @@ pub fn Spool.new() -> Spool {
   Spool {}
 }
 
-pub fn Spool.is_empty(self) -> Bool { @controls.is_empty() and @files.is_empty() }
+pub fn Spool.is_empty(self) -> Bool {
+  // The claims on aborts and new connections rest on this.
+  claim result == (@controls.size == 0 and @files.size == 0)
+
+  @controls.is_empty() and @files.is_empty()
+}
 
 // ## Before a file is read
 
