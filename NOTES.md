@@ -10,9 +10,9 @@
   that's really empty is announced in the same way, so it's refused too.
 - **Whose is a file, when two jobs overlap on one connection and use the same name for it?** Only
   its name ties a data file to a job, so we refuse a second data file, or a second control file, for
-  a name that's still waiting. One overlap can't be seen: one job's control file and another job's
-  data file, before either of their partners. Those are the very bytes of one ordinary job, so we
-  pair them. Rule 4 relies on a sender's not doing that.
+  a name that's still waiting. One overlap can't be seen: one job's control file names a file, and
+  the only file of that name so far is another job's, whose own control file hasn't come. Those are
+  the very bytes of an ordinary job, so we pair them. Rule 4 relies on a sender's not doing that.
 
 ## Rules that must always hold
 1. A chapter is a whole report: its job's control file, and every data file that it names, arrived

@@ -44,20 +44,43 @@ These are left out:
 - The rule that a sender's port is from 721 to 731, and LPRng's extensions.
 
 ## What's proved, and what's tested
+The numbers are those of the rules in NOTES.md. The proofs take the word of Stet's libraries for the
+store, the connection and paths.
+
 Proved:
-- A file is only taken once all of its bytes and its end mark have been read.
-- A connection's files are handed over as a job exactly when a control file and every data file that
-  it names are there. The job has just those files, in the control file's order, whichever arrived
-  first, and no later job can use them.
-- An abort empties the connection's waiting files, and hands over no job.
-- A job's last file isn't acknowledged until the store has confirmed the save.
-- Adding a job gives its book the next chapter, with that job's files, title and owner. No saved
-  chapter is ever changed or removed, which is also checked at every save.
-- A book's folder name is never empty, and has no slash or dot.
+- **A chapter is whole (1).** A file is only taken once all of its bytes and its end mark have been
+  read, and is kept under the name that it was announced with. A job is saved only when its control
+  file and every data file that this asks to print are there, and as soon as they are.
+- **Order doesn't matter (2).** The job has just those files, in the order that was read from its
+  control file, whichever arrived first.
+- **An incomplete job leaves no trace (3).** Until a job is whole, nothing about it reaches the store,
+  a file or the log. An abort empties the connection's waiting files, and saves nothing.
+- **Jobs don't mix (4).** A connection begins with no files, and only gets those that it reads. No two
+  of its waiting jobs name the same file, and a waiting job's file is never replaced or given to
+  another. A file is used by one job at most. A file's name is all that says whose it is, so there's
+  one overlap that no server could see (NOTES.md).
+- **An acknowledged job is saved (5).** Nothing is sent after a job's last file until the store has
+  confirmed the save, and a failure is never answered as a success. That save makes this job the next
+  chapter of the queue that the connection named, with its files, title, owner and host. It changes
+  no other book or chapter, and calls for the book's pages to be written.
+- **A chapter stays (5).** No saved chapter is changed or removed. A book's count never falls, and
+  its saved chapters are exactly those from 1 to that count. Each save is also checked for this as
+  it's made, in the rows that it changes.
+- **Pages stay in their folder (6).** Each queue has a folder name of its own, which is never empty
+  and has no slash or dot. While it serves, the server writes only to the store and to the folder of
+  the book that it's publishing. Joining those names into a path is only tested.
+
+Checked by the compiler:
+- Pages are built as `Html`, which escapes what's put into it, and package.stet forbids making `Html`
+  from unchecked text (6).
 
 Only tested:
-- Reading command lines and control files, and passing each file on under the right name.
-- That a dropped connection leaves no trace, and that jobs sent at once don't mix. Both follow from
-  each connection's having its own waiting files, in memory.
-- That an acknowledged job reaches the book despite a crash, a power failure or a full disk.
-- Typesetting, the pages and their links, and that printed text never becomes markup.
+- Reading command lines, and a control file's title, owner, host, formats and order of files.
+- That a valid job is accepted, and that the whole server agrees with a plain model while several
+  senders send, abort, hang up and lose power.
+- The way from the saved chapters to the pages: that the contents list each one, typesetting, links,
+  and that an acknowledged job reaches the book despite a crash, a power failure or a full disk.
+- The limits on sizes, files, silence, books and chapters. test/limits.stet fills the built server.
+- That the log names no job or queue, and that other users can't read the files.
+
+Nothing checks how many senders fit in a given memory limit.
