@@ -53,13 +53,13 @@ Proved:
   file and every data file that this asks to print are there, and as soon as they are.
 - **Order doesn't matter (2).** The job has just those files, in the order that was read from its
   control file, whichever arrived first.
-- **An incomplete job leaves no trace (3).** Until a job is whole, nothing about it reaches the store,
+- **An incomplete job leaves no trace (3).** Until a job is whole, none of it reaches the store,
   a file or the log. An abort empties the connection's waiting files, and saves nothing.
 - **Jobs don't mix (4).** A connection begins with no files, and only gets those that it reads. No two
   of its waiting jobs name the same file, and a waiting job's file is never replaced or given to
   another. A file is used by one job at most. A file's name is all that says whose it is, so there's
   one overlap that no server could see (NOTES.md).
-- **An acknowledged job is saved (5).** Nothing is sent after a job's last file until the store has
+- **An acknowledged job is saved (5).** A job's last file isn't acknowledged until the store has
   confirmed the save, and a failure is never answered as a success. That save makes this job the next
   chapter of the queue that the connection named, with its files, title, owner and host. It changes
   no other book or chapter, and calls for the book's pages to be written.

@@ -27,7 +27,7 @@ pub const options: listener.Options = listener.Options {
 pub fn handle_connection(edit connection: listener.Connection) {
   // A failure is never answered as a success.
   claim before listener.Connection.send(_, reply) {
-    if run_command failed _ { reply == [1] }
+    if run_command failed _ or save failed _ { reply == [1] }
   }
 
   run_command(edit connection) catch e {
@@ -71,10 +71,12 @@ fn queue_state(queue: QueueName) -> Text {
 fn receive_jobs(edit connection: listener.Connection, queue: QueueName) {
   claim before answer_subcommand(_, _, book) { book == queue }
 
-  // A connection begins with no files.
+  // A connection begins with no files, and only gets those that it reads.
   claim before answer_subcommand(_, spool, _) { answer_subcommand called or spool.is_empty() }
+  claim never uses Spool.add_control except [run_subcommand]
+  claim never uses Spool.add_data except [run_subcommand]
 
-  // Until a job is whole, nothing about it reaches the store, a file or the log.
+  // Until a job is whole, none of it reaches the store, a file or the log.
   claim never uses saved_state.Store except [save]
   claim never uses files except [save]
   claim never uses Log except [save]
