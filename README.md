@@ -80,7 +80,5 @@ Only tested:
   senders send, abort, hang up and lose power.
 - The way from the saved chapters to the pages: that the contents list each one, typesetting, links,
   and that an acknowledged job reaches the book despite a crash, a power failure or a full disk.
-- The limits on sizes, files, silence, books and chapters. test/limits.stet fills the built server.
+- The limits on sizes, files, silence, senders, books and chapters.
 - That the log names no job or queue, and that other users can't read the files.
-
-Nothing checks how many senders fit in a given memory limit.

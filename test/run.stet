@@ -6,7 +6,7 @@ import io
 import net
 import settings
 import tasks
-import ./driver { print, read_book, start_server }
+import ./driver { is_accepted, print, read_book, start_server }
 
 const max_text_size = 16 << 20
 
@@ -32,8 +32,28 @@ fn check_files_are_private() {
   }
 }
 
+// Each sender needs 96 MiB of the memory limit.
+fn check_room_for_senders(port: net.Port) {
+  server = start_server(port, [exec.EnvVar { name: "STET_MEMORY", value: "512M" }])
+  var senders = List<net.Conn>()
+  for _ in 0..5 {
+    sender = net.connect("127.0.0.1", port)
+    if not is_accepted(sender, "\u{2}lp\n") { panic("a sender that fits was turned away") }
+    senders.push(sender)
+  }
+
+  if print(port, "lp", "sixth", "text") catch _ { false } { panic("a sixth sender was let in") }
+  for sender in senders {
+    if not is_accepted(sender, "\u{1}\n") { panic("a sender lost its place") }
+  }
+
+  _ = exec.stop(server, :term, 10s)
+}
+
 fn main() {
   port = settings.port("PORT") else panic("PORT isn't set")
+  check_room_for_senders(port)
+
   first_run = start_server(port)
   check_many_senders(port)
 
