@@ -13,20 +13,32 @@ pub fn start_server(port: net.Port, settings: List<exec.EnvVar> = []) -> exec.Ch
   server
 }
 
-pub fn is_accepted(server: net.Conn, message: Str) -> Bool {
-  server.add(message.bytes)
+pub fn is_accepted(server: net.Conn, message: [u8]) -> Bool {
+  server.add(message)
   server.next() is some(reply) and reply == [0]
 }
 
 // Sends a job as lpr does, and returns whether it was accepted.
-pub fn print(port: net.Port, queue: Str, title: Str, text: Str) -> Bool {
+pub fn print(port: net.Port, queue: Str, title: Str, text: [u8]) -> Bool {
   server = net.connect("127.0.0.1", port)
   control = "Hvax\nPann\nJ{title}\nfdfA001vax\n"
   is_accepted(server, "\u{2}{queue}\n")
     and is_accepted(server, "\u{3}{text.size} dfA001vax\n")
-    and is_accepted(server, "{text}\u{0}")
+    and is_accepted(server, concat([text, [0]]))
     and is_accepted(server, "\u{2}{control.size} cfA001vax\n")
     and is_accepted(server, "{control}\u{0}")
+}
+
+// Sends small jobs on one connection, without waiting for each to be acknowledged. `labels` are
+// lines for their control files.
+pub fn print_many(port: net.Port, queue: Str, count: Size, labels: Str = "") {
+  server = net.connect("127.0.0.1", port)
+  if not is_accepted(server, "\u{2}{queue}\n") { panic("a queue was refused") }
+  control = "{labels}fdfA\n"
+  server.add("\u{2}{control.size} cfA\n{control}\u{0}\u{3}4 dfA\ntext\u{0}".repeat(count).bytes)
+  var replies = List<u8>()
+  while replies.size < 4 * count { replies.extend(server.next() else break) }
+  if replies != List.filled(4 * count, u8(0)) { panic("a job under the limits was refused") }
 }
 
 // Waits for a book to have this many chapters, and returns their pages.

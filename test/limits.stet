@@ -3,20 +3,10 @@ import exec
 import net
 import settings
 import tasks
-import ./driver { is_accepted, print, read_book, start_server }
+import ./driver { print, print_many, read_book, start_server }
 
 fn check(holds: Bool, problem: Literal) {
   if not holds { panic(problem) }
-}
-
-// Sends small jobs on one connection, without waiting for each to be acknowledged.
-fn print_many(port: net.Port, queue: Str, count: Size) {
-  server = net.connect("127.0.0.1", port)
-  check(is_accepted(server, "\u{2}{queue}\n"), "a queue was refused")
-  server.add("\u{2}5 cfA\nfdfA\n\u{0}\u{3}4 dfA\ntext\u{0}".repeat(count).bytes)
-  var replies = List<u8>()
-  while replies.size < 4 * count { replies.extend(server.next() else break) }
-  check(replies == List.filled(4 * count, u8(0)), "a job under the limits was refused")
 }
 
 fn has_chapters(port: net.Port, queue: Str, count: Int) -> Bool {
