@@ -80,5 +80,6 @@ Only tested:
   senders send, abort, hang up and lose power.
 - The way from the saved chapters to the pages: that the contents list each one, typesetting, links,
   and that an acknowledged job reaches the book despite a crash, a power failure or a full disk.
+- That a job which the server has the memory to save is one that it has the memory to publish.
 - The limits on sizes, files, silence, senders, books and chapters.
 - That the log names no job or queue, and that other users can't read the files.

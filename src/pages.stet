@@ -1,12 +1,16 @@
 // A book's pages, and what their files are called. Html escapes each value that's put into it.
+//
+// A page can be ten times the size of its job, so it's never held whole, but passed to `add` in
+// pieces.
 import markup
 import time
 import ./protocol { QueueName }
-import ./spool { Document }
-import ./state { Chapter, Heading }
-import ./typeset { form_feed, typeset }
+import ./state { Heading }
+import ./typeset { form_feed }
 
 const style: Html = embed "style.html"
+
+const max_piece_size = 16 << 10  // before it's escaped
 
 pub const contents_file = "index.html"
 
@@ -48,36 +52,50 @@ pub fn folder_name(queue: QueueName) -> Text {
   name
 }
 
-// `headings` begins with that of chapter 1.
-pub fn contents(queue: QueueName, headings: [Heading]) -> Html {
-  var entries: Html = ""
-  for i, heading in headings {
-    entries.add(
-      "<li><a href='./{chapter_file(i + 1)}'>{heading.title}</a> <small>{byline(heading)}</small></li>\n"
+pub fn contents<E>(
+  queue: QueueName,
+  chapter_count: Int,
+  heading_of: fn(Int) -> Heading,
+  add: fn(Html) fails E,
+) fails E {
+  add(head(queue))
+  add("<h1>{queue}</h1>\n<small>{chapter_count.with_noun("chapter", "chapters")}</small>\n<ol>\n")
+  for number in 1..=chapter_count {
+    heading = heading_of(number)
+    add(
+      "<li><a href='./{chapter_file(number)}'>{heading.title}</a> <small>{byline(heading)}</small></li>\n"
     )
   }
 
-  page(queue, """
-    <h1>{queue}</h1>
-    <small>{headings.size.with_noun("chapter", "chapters")}</small>
-    <ol>
-    {entries}</ol>
-    """)
+  add("</ol>\n")
 }
 
-pub fn chapter(queue: QueueName, shown: Chapter, is_last: Bool) -> Html {
-  links = chapter_links(queue, shown.number, is_last)
-  page(
-    "{shown.heading.title} – {queue}",
-    """
-      {links}
-      <h1>{shown.number}. {shown.heading.title}</h1>
-      <small>{byline(shown.heading)}</small>
-      <main>
-      {sheets(shown.documents)}</main>
-      {links}
-      """,
-  )
+// `texts` has the text of each of the job's files, once it's been typeset.
+pub data Chapter { number: Int, is_last: Bool, heading: Heading, texts: List<Frozen<Text>> }
+
+pub fn chapter<E>(queue: QueueName, shown: Chapter, add: fn(Html) fails E) fails E {
+  links = chapter_links(queue, shown.number, shown.is_last)
+  add(head("{shown.heading.title} – {queue}"))
+  add("""
+    {links}
+    <h1>{shown.number}. {shown.heading.title}</h1>
+    <small>{byline(shown.heading)}</small>
+    <main>
+
+    """)
+
+  // Each page that the printer would have printed is one sheet, and each file begins a new one.
+  for text in shown.texts {
+    for printed in text.value.split(form_feed) {
+      if not printed.is_empty() { sheet(printed, add) }
+    }
+  }
+
+  if shown.texts.all(text => text.value.is_empty()) {
+    add("<p>This job printed only blank paper.</p>\n")
+  }
+
+  add("</main>\n{links}\n")
 }
 
 fn chapter_links(queue: QueueName, number: Int, is_last: Bool) -> Html {
@@ -93,16 +111,16 @@ fn chapter_links(queue: QueueName, number: Int, is_last: Bool) -> Html {
   "<nav>{links}</nav>"
 }
 
-// Each page that the printer would have printed is one sheet, and each file begins a new one.
-fn sheets(documents: [Document]) -> Html {
-  var all: Html = ""
-  for document in documents {
-    for sheet in typeset(document.contents, document.format).split(form_feed) {
-      if not sheet.is_empty() { all.add("<pre>{sheet}</pre>\n") }
-    }
+fn sheet<E>(text: Str, add: fn(Html) fails E) fails E {
+  add("<pre>")
+  var rest = text
+  while not rest.is_empty() {
+    piece = rest.first_bytes(max_piece_size)
+    add("{piece}")
+    rest = rest[piece.size..]
   }
 
-  if all.text().is_empty() { "<p>This job printed only blank paper.</p>\n" } else { all }
+  add("</pre>\n")
 }
 
 fn byline(heading: Heading) -> Text {
@@ -113,14 +131,13 @@ fn byline(heading: Heading) -> Text {
   line
 }
 
-fn page(title: Str, body: Html) -> Html {
+fn head(title: Str) -> Html {
   """
     <!doctype html>
     <meta charset="utf-8">
     <meta name="viewport" content="width=device-width, initial-scale=1">
     <title>{title}</title>
     {style}
-    {body}
 
     """
 }

@@ -1,16 +1,30 @@
+import ./typeset { typeset }
+
 const noon = Moment.from_seconds(1_799_236_800)
 
 fn heading(title: Str, owner: Str = "", host: Str = "") -> Heading {
   Heading { title, owner, host, received: noon }
 }
 
-fn chapter_of(texts: [Str], number: Int = 1, is_last: Bool = true) -> Text {
-  documents = texts.map(text => Document { format: :plain, contents: copy text.bytes })
-  chapter("lp", Chapter { number, heading: heading("Sales"), documents }, is_last).into_text()
+fn contents_of(queue: QueueName, headings: [Heading]) -> Text {
+  var html = ""
+  contents(queue, headings.size, number => headings[number - 1], piece => html.add(piece.text()))
+  html
+}
+
+fn page_of(queue: QueueName, shown: Chapter) -> Text {
+  var html = ""
+  chapter(queue, shown, piece => html.add(piece.text()))
+  html
+}
+
+fn chapter_of(files: [Str], number: Int = 1, is_last: Bool = true) -> Text {
+  texts = files.map(file => Frozen.of(typeset(file, :plain)))
+  page_of("lp", Chapter { number, is_last, heading: heading("Sales"), texts })
 }
 
 test "the contents link to each chapter, and say who printed it" {
-  html = contents("lp", [heading("Sales", "ann", "vax"), heading("Stock")]).into_text()
+  html = contents_of("lp", [heading("Sales", "ann", "vax"), heading("Stock")])
   expect html.contains("""
     <ol>
     <li><a href='./chapter-0001.html'>Sales</a> <small>Printed 2027-01-06 at 12:00 UTC by ann from vax</small></li>
@@ -23,6 +37,11 @@ test "a chapter has a sheet for each printed page of each file" {
   expect chapter_of(["one\n\u{c}two\n", "\n", "three"])
     .contains("<main>\n<pre>one\n</pre>\n<pre>two\n</pre>\n<pre>three\n</pre>\n</main>")
   expect chapter_of(["\u{c}"]).contains("only blank paper")
+}
+
+test "a long sheet loses nothing between its pieces" {
+  text = "x".repeat(each(0..4)) + "€<".repeat(max_piece_size)
+  expect chapter_of([text]).contains("<pre>{text.replace("<", "&lt;")}\n</pre>")
 }
 
 test "a chapter links to the contents, and to the neighbors that it has" {
@@ -38,12 +57,12 @@ test "nothing that a sender wrote becomes markup" {
   attack = "</title></pre><script>"
   queue = QueueName(attack)
   hostile = heading(attack, attack, attack)
-  documents: List<Document> = [Document { format: :plain, contents: copy attack.bytes }]
+  texts: List<Frozen<Text>> = [Frozen.of(copy attack)]
   for html in [
-    contents(queue, [hostile]),
-    chapter(queue, Chapter { number: 1, heading: hostile, documents }, is_last: true),
+    contents_of(queue, [hostile]),
+    page_of(queue, Chapter { number: 1, is_last: true, heading: hostile, texts }),
   ] {
-    expect html.text().contains("&lt;script&gt;") and not html.text().contains("<script")
+    expect html.contains("&lt;script&gt;") and not html.contains("<script")
   }
 }
 

@@ -12,6 +12,7 @@ import server/store
 import ./pages
 import ./protocol { QueueName }
 import ./state { State, database }
+import ./typeset { typeset }
 
 data Update { queue: QueueName }
 Update is Json { is_saved = true }
@@ -69,25 +70,45 @@ fn publish(books: Path, queue: QueueName) -> Size {
   for number in reverse 1..=book.chapter_count {
     file = pages.chapter_file(number)
     if number < book.published_count and present.has(file) { continue }
-    chapter = store.read_state(database.state(), state => state.chapter(queue, number))
-    is_last = number == book.chapter_count
-    save_page(folder, file, () => pages.chapter(queue, chapter, is_last))
+    chapter = pages.Chapter {
+      number,
+      is_last: number == book.chapter_count,
+      heading: database.state().heading(queue, number),
+      texts: typeset_chapter(queue, number),
+    }
+
+    save_page(folder, file, add => pages.chapter(queue, chapter, add))
   }
 
-  headings =
-    store.read_state(database.state(), state => state.headings_through(queue, book.chapter_count))
-  save_page(folder, pages.contents_file, () => pages.contents(queue, headings))
+  save_page(folder, pages.contents_file, add => {
+    pages.contents(
+      queue,
+      book.chapter_count,
+      number => database.state().heading(queue, number),
+      add,
+    )
+  })
+
   book.chapter_count
 }
 
-// A long page is laid out on another core, so that senders don't wait for it.
-fn save_page(folder: Path, file: Str, lay_out: pure fn() -> Html) {
-  claim before io.save(path, _, _) { path == page_path(folder, file) }
-  claim never uses files except [io.save]
+// That's done on another core, so that senders don't wait for a long report.
+fn typeset_chapter(queue: QueueName, number: Int) -> List<Frozen<Text>> {
+  documents = store.read_state(database.state(), state => state.documents(queue, number))
+  cores.compute(() => documents.map(it => Frozen.of(typeset(it.contents, it.format))))
+    else fail error.other("the chapter wasn't typeset")
+}
 
-  text = cores.compute(() => Frozen.of(lay_out().into_text()))
-    else fail error.other("the page wasn't laid out")
-  io.save(page_path(folder, file), text)
+fn save_page(folder: Path, file: Str, lay_out: fn(fn(Html) fails io.Error) fails io.Error) {
+  claim before io.save_with(path, _, _) { path == page_path(folder, file) }
+  claim never uses files except [io.save_with]
+
+  io.save_with(page_path(folder, file), add => {
+    lay_out(piece => {
+      add(piece.text())
+      if not tasks.yield_now() { fail io.error(page_path(folder, file), :canceled) }
+    })
+  })
 }
 
 fn finish(edit state: State, edit tx: Tx, update: Update, published_count: Size) {

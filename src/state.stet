@@ -16,8 +16,6 @@ pub data Heading { title: Text, owner: Text, host: Text, received: Moment }
 // A chapter's data files are kept as they were sent, so that its page can always be made again.
 data Body { documents: List<Document> }
 
-pub data Chapter { number: Int, heading: Heading, documents: List<Document> }
-
 // A book's chapters are numbered from 1.
 type ChapterKey = (QueueName, Int)
 
@@ -128,14 +126,13 @@ pub fn State.add_chapter(edit self, queue: QueueName, job: Job, now: Moment) {
   @books.put(queue, book)
 }
 
-pub fn State.chapter(self, queue: QueueName, number: Int) -> Chapter {
-  heading = @headings.get((queue, number)) else panic("the book has this chapter")
-  body = @bodies.get((queue, number)) else panic("a heading is saved with its body")
-  Chapter { number, heading, documents: body.documents }
+pub fn State.heading(self, queue: QueueName, number: Int) -> Heading {
+  @headings.get((queue, number)) else panic("the book has this chapter")
 }
 
-pub fn State.headings_through(self, queue: QueueName, last: Int) -> List<Heading> {
-  @headings.all().under(queue).through((queue, last)).values()
+pub fn State.documents(self, queue: QueueName, number: Int) -> List<Document> {
+  body = @bodies.get((queue, number)) else panic("the book has this chapter")
+  body.documents
 }
 
 pub fn State.mark_published(edit self, queue: QueueName, published_count: Size) {

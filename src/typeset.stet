@@ -4,6 +4,10 @@ import ./control { Format }
 const backspace = '\u{8}'
 pub const form_feed = '\u{c}'
 
+// Overprinting takes several bytes for each column, so it's only worked out up to this size, which
+// is far wider than any printer.
+const max_pass_size = 64 << 10
+
 // Returns the text with a newline after each line, and a form feed between pages. It has no other
 // control characters but tabs, and no page begins or ends with a blank line.
 pub fn typeset(contents: [u8], format: Format) -> Text {
@@ -21,7 +25,8 @@ pub fn typeset(contents: [u8], format: Format) -> Text {
     }
   }
 
-  printer.feed_line()
+  printer.end_line()
+  if not printer.paper.is_empty() { printer.paper.push('\n') }
   printer.paper
 }
 
@@ -30,7 +35,7 @@ pub fn typeset(contents: [u8], format: Format) -> Text {
 type Printer {
   paper: Text = "",
   line: List<Char> = [],
-  blank_lines: Size = 0,
+  line_feeds: Size = 0,
   is_new_page: Bool = false,
 }
 
@@ -51,27 +56,38 @@ fn Printer.print_fortran(edit self, line: Str) {
 
 // Prints from the left margin. A "pass" is what's struck before the carriage next returns.
 fn Printer.print(edit self, text: Str) {
-  var pass = List<Char>(), column = 0
-  for char in text.chars {
+  for i, on_one_page in text.split(form_feed) {
+    if i > 0 { @feed_page() }
+    for pass in on_one_page.split('\r') {
+      if pass.size <= max_pass_size {
+        @strike(columns_of(pass))
+      } else {
+        @end_line()
+        @write(pass)
+      }
+    }
+  }
+}
+
+fn is_printable(char: Char) -> Bool { char == '\t' or not char.is_unsafe_to_print() }
+
+fn columns_of(pass: Str) -> List<Char> {
+  var columns = List<Char>(), column = 0
+  for char in pass.chars {
     if char == backspace {
       if column > 0 { column -= 1 }
-    } else if char == '\r' or char == form_feed {
-      @strike(pass)
-      pass.clear()
-      column = 0
-      if char == form_feed { @feed_page() }
-    } else if char == '\t' or not char.is_unsafe_to_print() {
-      if column == pass.size {
-        pass.push(char)
+    } else if is_printable(char) {
+      if column == columns.size {
+        columns.push(char)
       } else {
-        pass[column] = overprint(pass[column], char) else char
+        columns[column] = overprint(columns[column], char) else char
       }
 
       column += 1
     }
   }
 
-  @strike(pass)
+  columns
 }
 
 // Reports print a line again to make it bold or to underline it, and we show it once. A pass that
@@ -85,7 +101,7 @@ fn Printer.strike(edit self, pass: [Char]) {
   for i in 0..overlap { merged.push(overprint(@line[i], pass[i]) else break) }
 
   if merged.size < overlap {
-    @feed_line()
+    @end_line()
     @line.extend(pass)
   } else {
     for i, char in merged { @line[i] = char }
@@ -111,22 +127,33 @@ fn overprint(under: Char, over: Char) -> Char? {
   if over == ' ' or over == '_' { under } else { none }
 }
 
-fn Printer.feed_line(edit self) {
-  if @line.find_last_where(char => char != ' ' and char != '\t') is some(last) {
-    if not @paper.is_empty() {
-      if @is_new_page { @paper.push(form_feed) } else { @paper.add("\n".repeat(@blank_lines)) }
-    }
-
-    for char in @line[..=last] { @paper.push_char(char) }
-
-    @paper.push('\n')
-    @blank_lines = 0
-    @is_new_page = false
-  } else {
-    @blank_lines += 1
+// Puts text on a new line of the paper, unless it's blank.
+fn Printer.write(edit self, text: Str) {
+  if not text.chars.any(char => is_printable(char) and char is not ' ' | '\t') { return }
+  if not @paper.is_empty() {
+    @paper.add(if @is_new_page { "\n{form_feed}" } else { "\n".repeat(max(@line_feeds, 1)) })
   }
 
+  for char in text.chars {
+    if is_printable(char) { @paper.push_char(char) }
+  }
+
+  while @paper.ends_with(" ") or @paper.ends_with("\t") { _ = @paper.pop() }
+  @line_feeds = 0
+  @is_new_page = false
+}
+
+fn Printer.end_line(edit self) {
+  var text = ""
+  for char in @line { text.push_char(char) }
+
+  @write(text)
   @line.clear()
+}
+
+fn Printer.feed_line(edit self) {
+  @end_line()
+  @line_feeds += 1
 }
 
 fn Printer.feed_page(edit self) {

@@ -30,6 +30,13 @@ test "a line that's printed over other text gets a line of its own" {
 expect plain("\u{8}\u{8}teh\u{8}\u{8}he\n") == "the\n"
 expect plain("\u{0}\u{0}bell\u{7}\u{7f}\n\u{1a}") == "bell\n"
 
+test "text that's too wide for any printer is kept, but isn't overprinted" {
+  widest = "x".repeat((64 << 10) - 2)
+  expect plain("x\r{widest}\u{8}y\rx\n") == "{widest[1..]}y\n"
+  expect plain("x\r{widest}\u{8}y \rx\n\nnext\n") == "x\n{widest}y\nx\n\nnext\n"
+  expect plain("one\n{widest}xxx\r\n{" ".repeat(65 << 10)}\ntwo\n") == "one\n{widest}xxx\n\ntwo\n"
+}
+
 test "a line that isn't UTF-8 is read as Latin-1" {
   expect plain(concat(["£5 €6\n", [0xa3], "7\n"])) == "£5 €6\n£7\n"
 }

@@ -13,6 +13,12 @@ pub fn start_server(port: net.Port, settings: List<exec.EnvVar> = []) -> exec.Ch
   server
 }
 
+// The server begins with no data, so that it has nothing else to spend its memory on.
+pub fn start_with_memory(port: net.Port, limit: Setting) -> exec.Child {
+  if io.exists("data") { io.remove_tree("data") }
+  start_server(port, [exec.EnvVar { name: "STET_MEMORY", value: limit }])
+}
+
 pub fn is_accepted(server: net.Conn, message: [u8]) -> Bool {
   server.add(message)
   server.next() is some(reply) and reply == [0]

@@ -1,0 +1,24 @@
+// Checks that whatever text a server has the memory to save, it has the memory to publish.
+import exec
+import settings
+import ./driver { print, read_book, start_with_memory }
+
+// These are the kinds of byte that a page treats differently. 0xc4 is a letter in Latin-1.
+const kinds: List<u8> = ['x', '"', 0xc4, '_', ' ', '\t', '\n', '\r', 0x0c, 0x08]
+
+// Saving a job takes up to about ten times its size, so this server has little room to spare.
+fn main() {
+  port = settings.port("PORT") else panic("PORT isn't set")
+  for i, first in kinds {
+    for second in kinds[i..] {
+      server = start_with_memory(port, "80M")
+      var text = List.filled(6 << 20, first)
+      for at in 1..text.size by 2 { text[at] = second }
+
+      text.extend("\nthe end")
+      if not print(port, "lp", "filler", text) { panic("a job was refused") }
+      if not read_book("lp", 1)[0].contains("the end\n</pre>\n</main>") { panic("a page is cut") }
+      _ = exec.stop(server, :term, 10s)
+    }
+  }
+}
