@@ -27,6 +27,13 @@ test "a line that's printed over other text gets a line of its own" {
   expect plain("abc\r\tdef\n") == "abc\n\tdef\n"
 }
 
+test "a tab moves the carriage, and prints nothing" {
+  expect plain("abc\u{8}\u{8}\u{8}\tdef\n") == "abc\tdef\n"
+  expect plain("100\t\u{8}200\n") == "100    200\n"
+  expect plain("PAY\t12\rPAY     12\n") == "PAY\t12\n"
+  expect plain("\tTOTAL\r        _____\n") == "\tTOTAL\n"
+}
+
 expect plain("\u{8}\u{8}teh\u{8}\u{8}he\n") == "the\n"
 expect plain("\u{0}\u{0}bell\u{7}\u{7f}\n\u{1a}") == "bell\n"
 
