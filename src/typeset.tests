@@ -96,3 +96,62 @@ test "however the paper and the carriage move, no letter is lost" (strokes: List
 
   expect plain(contents).char_list().filter(char => Int(char) >= 0x4e00).sorted() == letters
 }
+
+// ## Against a sheet of paper
+
+const tab_stop = 8
+
+// Returns the columns of one line as a browser shows them.
+fn shown_columns(line: Str) -> List<Char> {
+  var columns = List<Char>()
+  for char in line.trim_end().chars {
+    if char == '\t' {
+      columns.grow_by(tab_stop - columns.size % tab_stop, ' ')
+    } else {
+      columns.push(char)
+    }
+  }
+
+  columns
+}
+
+type Move = new_letter | same_letter | space_bar | tab_key | back | to_margin
+
+test "however the carriage moves, each letter is shown in the column where it was struck" (
+  moves: List<Move>,
+) {
+  var contents = "", paper = List<Char>(), column = 0
+  for move in moves.first_items(500) {
+    is_free = (paper.get(column) else ' ') == ' '
+    match move {
+      :new_letter | :same_letter => {
+        if is_free != (move is :new_letter) { continue }  // No letter is struck over another.
+        if is_free {
+          paper.grow_to(max(paper.size, column + 1), ' ')
+          paper[column] = Char.of(u32(0x100 + column)) else panic("these are all characters")
+        }
+
+        contents.push_char(paper[column])
+        column += 1
+      }
+      :space_bar => {
+        contents.push(' ')
+        column += 1
+      }
+      :tab_key => {
+        contents.push('\t')
+        column += tab_stop - column % tab_stop
+      }
+      :back => {
+        contents.push_char(backspace)
+        column = max(column - 1, 0)
+      }
+      :to_margin => {
+        contents.push('\r')
+        column = 0
+      }
+    }
+  }
+
+  expect shown_columns(plain("{contents}\n")) == paper
+}
