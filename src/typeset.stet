@@ -4,6 +4,8 @@ import ./control { Format }
 const backspace = '\u{8}'
 pub const form_feed = '\u{c}'
 
+const tab_width = 8  // as in a browser
+
 // Overprinting takes several bytes for each column, so it's only worked out up to this size, which
 // is far wider than any printer.
 const max_pass_size = 64 << 10
@@ -30,8 +32,8 @@ pub fn typeset(contents: [u8], format: Format) -> Text {
   printer.paper
 }
 
-// `line` is what has been struck on the current line. The paper's movement is only recorded until
-// there's more text, so that blank paper is left out.
+// `line` has the columns of the current line, with a tab in each one that a tab passed over. The
+// paper's movement is only recorded until there's more text, so that blank paper is left out.
 type Printer {
   paper: Text = "",
   line: List<Char> = [],
@@ -71,19 +73,24 @@ fn Printer.print(edit self, text: Str) {
 
 fn is_printable(char: Char) -> Bool { char == '\t' or not char.is_unsafe_to_print() }
 
+fn is_blank(char: Char) -> Bool { char is ' ' | '\t' }
+
 fn columns_of(pass: Str) -> List<Char> {
   var columns = List<Char>(), column = 0
   for char in pass.chars {
     if char == backspace {
       if column > 0 { column -= 1 }
     } else if is_printable(char) {
-      if column == columns.size {
-        columns.push(char)
-      } else {
-        columns[column] = overprint(columns[column], char) else char
-      }
+      width = if char == '\t' { tab_width - column % tab_width } else { 1 }
+      for _ in 0..width {
+        if column == columns.size {
+          columns.push(char)
+        } else {
+          columns[column] = overprint(columns[column], char) else char
+        }
 
-      column += 1
+        column += 1
+      }
     }
   }
 
@@ -113,7 +120,9 @@ fn Printer.strike(edit self, pass: [Char]) {
 // An underline is dropped whole, or it would show in the gaps between words.
 fn is_underline_of(marks: [Char], text: [Char]) -> Bool {
   for i in 0..min(marks.size, text.size) {
-    if marks[i] == '_' and text[i] is not ' ' | '_' { return marks.all(mark => mark is ' ' | '_') }
+    if marks[i] == '_' and text[i] != '_' and not is_blank(text[i]) {
+      return marks.all(mark => mark == '_' or is_blank(mark))
+    }
   }
 
   false
@@ -121,15 +130,14 @@ fn is_underline_of(marks: [Char], text: [Char]) -> Bool {
 
 // Returns what two characters in one column read as, or none if one would hide the other.
 fn overprint(under: Char, over: Char) -> Char? {
-  if under == over { return under }
-  if under == '\t' or over == '\t' { return none }  // The columns after it wouldn't line up.
-  if under == ' ' or (under == '_' and over != ' ') { return over }
-  if over == ' ' or over == '_' { under } else { none }
+  if under == over or is_blank(over) { return under }
+  if is_blank(under) or under == '_' { return over }
+  if over == '_' { under } else { none }
 }
 
 // Puts text on a new line of the paper, unless it's blank.
 fn Printer.write(edit self, text: Str) {
-  if not text.chars.any(char => is_printable(char) and char is not ' ' | '\t') { return }
+  if not text.chars.any(char => is_printable(char) and not is_blank(char)) { return }
   if not @paper.is_empty() {
     @paper.add(if @is_new_page { "\n{form_feed}" } else { "\n".repeat(max(@line_feeds, 1)) })
   }
@@ -145,7 +153,15 @@ fn Printer.write(edit self, text: Str) {
 
 fn Printer.end_line(edit self) {
   var text = ""
-  for char in @line { text.push_char(char) }
+  for to_next_stop in @line.chunks(tab_width) {
+    // A tab is only shown as one where nothing was struck between it and its stop.
+    used = to_next_stop.find_last_where(char => char != '\t').map(last => last + 1) else 0
+    for char in to_next_stop[..used] {
+      text.push_char(if char == '\t' { ' ' } else { char })
+    }
+
+    if used < to_next_stop.size { text.push('\t') }
+  }
 
   @write(text)
   @line.clear()

@@ -24,11 +24,12 @@ test "underscores that underline nothing are kept" {
 
 test "a line that's printed over other text gets a line of its own" {
   expect plain("1200.00\rXXXX\n") == "1200.00\nXXXX\n"
-  expect plain("abc\r\tdef\n") == "abc\n\tdef\n"
+  expect plain("abcdefghi\r\tdef\n") == "abcdefghi\n\tdef\n"
 }
 
 test "a tab moves the carriage, and prints nothing" {
   expect plain("abc\u{8}\u{8}\u{8}\tdef\n") == "abc\tdef\n"
+  expect plain("abc\r\tdef\n") == "abc\tdef\n"
   expect plain("100\t\u{8}200\n") == "100    200\n"
   expect plain("PAY\t12\rPAY     12\n") == "PAY\t12\n"
   expect plain("\tTOTAL\r        _____\n") == "\tTOTAL\n"
