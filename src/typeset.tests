@@ -17,6 +17,16 @@ test "bold and underlined text is shown once" {
   expect plain(each("NET PAY\r________\n", "________\rNET PAY\n")) == "NET PAY\n"
 }
 
+test "an underline doesn't show between words" {
+  expect plain("NET PAY{"\u{8}".repeat(7)}_______\n") == "NET PAY\n"
+  expect plain("_\u{8}I_\u{8} _\u{8}O\n") == "I O\n"
+  expect plain("NET PAY\r_______  1200\n") == "NET PAY  1200\n"
+}
+
+test "a blank to fill in is kept, beside an underline" {
+  expect plain("Sign\r____ ________\n") == "Sign ________\n"
+}
+
 test "underscores that underline nothing are kept" {
   expect plain("NAME\r      ____\n") == "NAME  ____\n"
   expect plain("NET_PAY\rNET_PAY\r         12\n") == "NET_PAY  12\n"
