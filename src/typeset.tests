@@ -166,3 +166,37 @@ test "however the carriage moves, each letter is shown in the column where it wa
 
   expect shown_columns(plain("{contents}\n")) == paper
 }
+
+table Glyph     | char: Char {
+  a_letter      | 'x'
+  a_space       | ' '
+  an_underscore | '_'
+}
+
+// How the carriage gets back to strike the same columns again.
+type Way = by_character | by_backspaces | by_return
+
+test "however text is underlined, it reads as it would without the underline" (
+  glyphs: (List<Glyph>, List<Glyph>, List<Glyph>, List<Glyph>),
+  way: Way,
+  is_line_first: Bool,
+  skips_gaps: Bool,
+) {
+  var before = "", text = "", marks = "", after = ""
+  for glyph in glyphs.0 { before.push_char(glyph.char) }
+  for glyph in glyphs.1 + [Glyph.a_letter] + glyphs.2 {
+    text.push_char(glyph.char)
+    marks.push(if skips_gaps and glyph is not :a_letter { ' ' } else { '_' })
+  }
+
+  for glyph in glyphs.3 { after.push_char(glyph.char) }
+
+  (first, second) = if is_line_first { (marks, text) } else { (text, marks) }
+  underlined = match way {
+    :by_character => List.filled_by(text.size, i => "{first[i..=i]}\u{8}{second[i..=i]}").join("")
+    :by_backspaces => "{first}{"\u{8}".repeat(text.size)}{second}"
+    :by_return => "{first}\r{" ".repeat(before.size + 1)}{second}"
+  }
+
+  expect plain("{before} {underlined} {after}\n") == plain("{before} {text} {after}\n")
+}
