@@ -62,7 +62,7 @@ fn Printer.print(edit self, text: Str) {
     if i > 0 { @feed_page() }
     for pass in on_one_page.split('\r') {
       if pass.size <= max_pass_size {
-        @strike(columns_of(pass))
+        for layer in take layers_of(pass) { @strike(layer) }
       } else {
         @end_line()
         @write(pass)
@@ -75,18 +75,25 @@ fn is_printable(char: Char) -> Bool { char == '\t' or not char.is_unsafe_to_prin
 
 fn is_blank(char: Char) -> Bool { char is ' ' | '\t' }
 
-fn columns_of(pass: Str) -> List<Char> {
-  var columns = List<Char>(), column = 0
+// An underscore doesn't count, since it hides nothing.
+fn is_ink(char: Char) -> Bool { not is_blank(char) and char != '_' }
+
+// Returns a pass's columns, and then the underscores that were struck first and last in columns
+// that it went back over. Those are kept apart, so that they can be told from the text's own.
+fn layers_of(pass: Str) -> [List<Char>; 3] {
+  var text = List<Char>(), struck_first = List<Char>(), struck_last = List<Char>(), column = 0
   for char in pass.chars {
     if char == backspace {
       if column > 0 { column -= 1 }
     } else if is_printable(char) {
       width = if char == '\t' { tab_width - column % tab_width } else { 1 }
       for _ in 0..width {
-        if column == columns.size {
-          columns.push(char)
+        if text.get(column) is some(earlier) {
+          if earlier == '_' { put_underscore(edit struck_first, column) }
+          if char == '_' { put_underscore(edit struck_last, column) }
+          if is_ink(char) or earlier == '_' { text[column] = char }
         } else {
-          columns[column] = overprint(columns[column], char) else char
+          text.push(char)
         }
 
         column += 1
@@ -94,45 +101,49 @@ fn columns_of(pass: Str) -> List<Char> {
     }
   }
 
-  columns
+  [text, struck_first, struck_last]
 }
 
-// Reports print a line again to make it bold or to underline it, and we show it once. A pass that
+fn put_underscore(edit layer: List<Char>, column: Size) {
+  if column >= layer.size { layer.grow_to(column + 1, ' ') }
+  layer[column] = '_'
+}
+
+// Reports print a line again to make it bold or to underline it, and we show it once. A layer that
 // would hide other text goes on a line of its own.
-fn Printer.strike(edit self, pass: [Char]) {
-  if is_underline_of(pass, @line) { return }
-  if is_underline_of(@line, pass) { @line.clear() }
-
-  overlap = min(pass.size, @line.size)
-  var merged = List<Char>()
-  for i in 0..overlap { merged.push(overprint(@line[i], pass[i]) else break) }
-
-  if merged.size < overlap {
-    @end_line()
-    @line.extend(pass)
-  } else {
-    for i, char in merged { @line[i] = char }
-
-    @line.extend(pass[overlap..])
+fn Printer.strike(edit self, take layer: List<Char>) {
+  if would_hide(layer, @line) { @end_line() }
+  erase_underlines(edit layer, @line)
+  erase_underlines(edit @line, layer)
+  for i, char in layer {
+    if i == @line.size {
+      @line.push(char)
+    } else if is_blank(@line[i]) and not is_blank(char) {
+      @line[i] = char
+    }
   }
 }
 
-// An underline is dropped whole, or it would show in the gaps between words.
-fn is_underline_of(marks: [Char], text: [Char]) -> Bool {
-  for i in 0..min(marks.size, text.size) {
-    if marks[i] == '_' and text[i] != '_' and not is_blank(text[i]) {
-      return marks.all(mark => mark == '_' or is_blank(mark))
-    }
+fn would_hide(over: [Char], under: [Char]) -> Bool {
+  for i in 0..min(over.size, under.size) {
+    if is_ink(over[i]) and is_ink(under[i]) and over[i] != under[i] { return true }
   }
 
   false
 }
 
-// Returns what two characters in one column read as, or none if one would hide the other.
-fn overprint(under: Char, over: Char) -> Char? {
-  if under == over or is_blank(over) { return under }
-  if is_blank(under) or under == '_' { return over }
-  if over == '_' { under } else { none }
+// A row of underscores that's under any of the text is erased whole, or it would show in the gaps
+// between words.
+fn erase_underlines(edit marks: [Char], text: [Char]) {
+  for i in 0..min(marks.size, text.size) {
+    if marks[i] != '_' or not is_ink(text[i]) { continue }
+    var at = i
+    while at > 0 and marks[at - 1] == '_' { at -= 1 }
+    while at < marks.size and marks[at] == '_' {
+      marks[at] = ' '
+      at += 1
+    }
+  }
 }
 
 // Puts text on a new line of the paper, unless it's blank.

@@ -139,7 +139,7 @@ test "however the carriage moves, each letter is shown in the column where it wa
         if is_free != (move is :new_letter) { continue }  // No letter is struck over another.
         if is_free {
           paper.grow_to(max(paper.size, column + 1), ' ')
-          paper[column] = Char.of(u32(0x100 + column)) else panic("these are all characters")
+          paper[column] = Char.of(u32(0x4e00 + column)) else panic("these are all characters")
         }
 
         contents.push_char(paper[column])
