@@ -64,6 +64,11 @@ test "in FORTRAN's format, the first column moves the paper" {
   expect typeset(report, :fortran) == "TITLE\none\n\ntwo\n\n\nthree\n\nfour\n\u{c}next\n"
 }
 
+test "a byte order mark doesn't take up the first column" {
+  expect typeset("\u{feff}1250.00\n 300.00\n", :fortran) == "250.00\n300.00\n"
+  expect plain("\u{feff}TOTAL\rTOTAL\n") == "TOTAL\n"
+}
+
 test "any bytes give text that's safe to show" (contents: List<u8>, format: Format) {
   for char in typeset(contents, format).chars {
     expect char is '\n' | '\t' | '\u{c}' or not char.is_unsafe_to_print()
