@@ -3,6 +3,7 @@ import ./control { Format }
 
 const backspace = '\u{8}'
 pub const form_feed = '\u{c}'
+const byte_order_mark = "\u{feff}"
 
 const tab_width = 8  // as in a browser
 
@@ -16,7 +17,7 @@ pub fn typeset(contents: [u8], format: Format) -> Text {
   // With no line feeds at all, carriage returns must be how this system ends its lines.
   line_end: u8 = if contents.has('\n') { '\n' } else { '\r' }
   var printer = Printer {}
-  for bytes in contents.split(line_end) {
+  for bytes in (contents.strip_prefix(byte_order_mark) else contents).split(line_end) {
     line = bytes.utf8() else Text.from_latin1(bytes)
     match format {
       :plain => {
