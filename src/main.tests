@@ -117,6 +117,7 @@ test "a job that we can't take is refused, and nothing after it is read" {
     ("\u{3}0 dfA\n", 0, "given as 0"),
     ("\u{3}125899906843000 dfA\n", 0, "too large"),
     ("\u{2}65537 cfA\n", 0, "too large"),
+    ("\u{3}5 {"n".repeat(1_022)}\n", 0, "too long"),
     ("\u{3}3 dfA\nlonger\u{0}", 1, "doesn't end"),
     ("\u{2}5 cfA\nodfA\n\u{0}", 1, "isn't text"),
   )
