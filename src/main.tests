@@ -133,7 +133,25 @@ test "a job that we can't take is refused, and nothing after it is read" {
 }
 
 test "a queue name that we can't take is refused" {
-  with_server(() => { expect ask("\u{2}two words") == refused })
+  with_server(() => {
+    expect ask("\u{2}{each("two words", "q".repeat(2_000))}") == refused
+  })
+}
+
+type Padding = Int where 0 <= it <= 100_000
+
+test "whatever line follows a job's command, it's accepted or else refused with a reason" (
+  start: List<u8>,
+  padding: Padding,
+) {
+  with_server(() => {
+    begin("vax")
+    since = checkpoint()
+    line = concat([start.filter(byte => byte != '\n'), "n".repeat(padding), "\n"])
+    reply = write_bytes("vax", line, 10s)
+    expect reply.bytes() == if reply.is_closed() { refused } else { accepted }
+    expect since.was_logged("refused a sender") == reply.is_closed()
+  })
 }
 
 test "the log names no job or queue, whether a job is taken or refused" {
