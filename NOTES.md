@@ -45,7 +45,7 @@
   and bottom of a page.
 - Pages are written just after a job is acknowledged, or at the next start if the server stops first.
   Pages that were deleted come back with the book's next chapter.
-- A control file may have 64 KiB. A connection may have 64 control files, 256 data files and 16 MiB
-  of text waiting, and may be silent for five minutes.
+- A command's line may have 1,024 bytes, and a control file 64 KiB. A connection may have 64 control
+  files, 256 data files and 16 MiB of text waiting, and may be silent for five minutes.
 - The server takes 1,000 books and 100,000 chapters in all, and then refuses jobs.
 - It takes one sender at a time for each 96 MiB of its memory limit, and turns others away.

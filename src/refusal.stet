@@ -7,6 +7,7 @@ pub table Refusal  | reason: Literal {
   not_text         | "it asks for a format that isn't text"
   nothing_to_print | "its control file names no data file"
   too_large        | "it's too large"
+  too_long         | "a line is too long, or there's no memory for a file"
   too_many_files   | "it has too many files"
   repeated_file    | "two of its data files have the same name"
   contested_file   | "it names a data file that another job is still waiting to print"

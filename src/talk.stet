@@ -32,7 +32,10 @@ pub fn handle_connection(edit connection: listener.Connection) {
 
   run_command(edit connection) catch e {
     match e {
-      listener.EndReason(reason) => fail reason
+      listener.EndReason(reason) => {
+        if reason is not :too_long { fail reason }
+        Log.line("refused a sender: {Refusal.too_long.reason}")
+      }
       Refusal(refusal) => Log.line("refused a sender: {refusal.reason}")
       error.Error(failure) => Log.line("can't save a job: {failure}")
     }
