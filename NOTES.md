@@ -12,7 +12,17 @@
   its name ties a data file to a job, so we refuse a second data file, or a second control file, for
   a name that's still waiting. One overlap can't be seen: one job's control file names a file, and
   the only file of that name so far is another job's, whose own control file hasn't come. Those are
-  the very bytes of an ordinary job, so we pair them. Rule 4 relies on a sender's not doing that.
+  the very bytes of an ordinary job, so we pair them. A spare copy of an earlier job's file looks the
+  same. Rule 4 relies on a sender's not doing either. We could refuse a name that a connection has
+  used before, but that would turn away a sender that gives every job the same names.
+- **Should a sender be able to keep its place for ever?** One that sends a byte every five minutes
+  does, and with a memory limit of 512 MB, five of those shut out everyone else. We allow it, since
+  an old system may be slow. The alternative is a time limit for a whole job.
+- **Should more of a printer's habits be followed?** A vertical tab, and the bytes 80 to 9F (hex) in
+  Latin-1, are dropped, so Windows' `€` is lost, and text on both sides of one runs together. A zero
+  that's slashed by a backspace reads as `/`. In FORTRAN's format the first character is always the
+  carriage control, so if a NUL, a CR or a form feed comes before the real one, that's printed. Each
+  other reading is wrong for some sender. Jobs are kept as they were sent, so we can change our mind.
 
 ## Rules that must always hold
 1. A chapter is a whole report: its job's control file, and every data file that it names, arrived
@@ -35,7 +45,8 @@
 - A data file is refused if one of the same name is still waiting on that connection. So is a
   control file that names a data file which a waiting control file also names.
 - A job with no name is "Untitled". A title, an owner or a host is cut to 200 bytes. Times are in UTC.
-- Each line of text is read as UTF-8, or else as Latin-1. In a file with no LF, CR ends a line.
+- Each line of text is read as UTF-8, or else as Latin-1. In a file with no LF, CR ends a line. A
+  byte order mark at the start of a file is dropped.
 - Text that's overprinted for bold or underlining is shown once, plain. A row of underscores is an
   underline if any of it is under text. A line that's printed over different text gets a line of its
   own, but after a backspace the later character wins.
@@ -44,8 +55,10 @@
 - Other control characters than tabs are dropped, and so are blank pages, and blank lines at the top
   and bottom of a page.
 - Pages are written just after a job is acknowledged, or at the next start if the server stops first.
-  Pages that were deleted come back with the book's next chapter.
+  Pages that were deleted come back with the book's next chapter. The contents are written last, so
+  they wait for any backlog of that book's pages, and a restart begins that backlog again.
 - A command's line may have 1,024 bytes, and a control file 64 KiB. A connection may have 64 control
   files, 256 data files and 16 MiB of text waiting, and may be silent for five minutes.
 - The server takes 1,000 books and 100,000 chapters in all, and then refuses jobs.
-- It takes one sender at a time for each 96 MiB of its memory limit, and turns others away.
+- It takes one sender at a time for each 96 MiB of its memory limit, and turns others away. If it
+  runs out of memory as it saves a job, it resets the connection without acknowledging the job.

@@ -24,6 +24,9 @@ Most senders can only print to port 515, so for a real one use `--listen 0.0.0.0
 the right to bind a low port. **The protocol has no sign-in or encryption,** so anyone who can reach
 the port can add chapters. Keep it on a network that you trust.
 
+For jobs of 16 MiB, give it at least 512 MB of memory. Saving one takes about ten times its size,
+and the store can briefly need 500 MB to merge a few dozen of them.
+
 ## The protocol
 | Command | What happens |
 |-|-|
@@ -45,7 +48,8 @@ These are left out:
 
 ## What's proved, and what's tested
 The numbers are those of the rules in NOTES.md. The proofs take the word of Stet's libraries for the
-store, the connection and paths.
+store, the connection and paths. They follow a job as far as its saved copy. That the pages show that
+copy is only tested.
 
 Proved:
 - **A chapter is whole (1).** A file is only taken once all of its bytes and its end mark have been
@@ -53,8 +57,9 @@ Proved:
   file and every data file that this asks to print are there, and as soon as they are.
 - **Order doesn't matter (2).** The job has just those files, in the order that was read from its
   control file, whichever arrived first.
-- **An incomplete job leaves no trace (3).** Until a job is whole, none of it reaches the store,
-  a file or the log. An abort empties the connection's waiting files, and saves nothing.
+- **An incomplete job leaves no trace (3).** Until a job is whole, none of it reaches the store or
+  a file. An abort empties the connection's waiting files, and saves nothing. A refusal does leave a
+  line in the log, and it's only tested that this holds nothing of the job.
 - **Jobs don't mix (4).** A connection begins with no files, and only gets those that it reads. No two
   of its waiting jobs name the same file, and a waiting job's file is never replaced or given to
   another. A file is used by one job at most. A file's name is all that says whose it is, so there's
@@ -62,7 +67,7 @@ Proved:
 - **An acknowledged job is saved (5).** A job's last file isn't acknowledged until the store has
   confirmed the save, and a failure is never answered as a success. That save makes this job the next
   chapter of the queue that the connection named, with its files, title, owner and host. It changes
-  no other book or chapter, and calls for the book's pages to be written.
+  no other book or chapter.
 - **A chapter stays (5).** No saved chapter is changed or removed. A book's count never falls, and
   its saved chapters are exactly those from 1 to that count. Each save is also checked for this as
   it's made, in the rows that it changes.
