@@ -30,6 +30,11 @@ test "a name may be in UTF-8 or Latin-1, and is cut to one short line" {
   expect parse("J{"é".repeat(300)}\nfdfA\n").title == "é".repeat(100)
 }
 
+test "a name from Windows keeps its dashes and euro signs" {
+  expect parse(concat(["JCaf", [0xe9], " ", [0x96], " 5 ", [0x80], "\nfdfA\n"])).title
+    == "Café – 5 €"
+}
+
 test "a job is refused if any of its files isn't text" {
   letter = each("c", "d", "g", "n", "o", "t", "v")
   expect parse("fdfA\n{letter}dfB\n") fails :not_text

@@ -59,6 +59,12 @@ test "a line that isn't UTF-8 is read as Latin-1" {
   expect plain(concat(["£5 €6\n", [0xa3], "7\n"])) == "£5 €6\n£7\n"
 }
 
+test "text from Windows keeps its dashes, quotes and euro signs" {
+  contents =
+    concat(["Balance ", [0x96], "250.00 ", [0x80], "\r\nO", [0x92], "Neil", [0x81], "\r\n"])
+  expect plain(contents) == "Balance –250.00 €\nO’Neil\n"
+}
+
 test "in FORTRAN's format, the first column moves the paper" {
   report = "1TITLE\n+_____\n one\n0two\n-three\n\n four\n1next\n"
   expect typeset(report, :fortran) == "TITLE\none\n\ntwo\n\n\nthree\n\nfour\n\u{c}next\n"
