@@ -1,3 +1,5 @@
+import charset
+
 fn print(file: Str, format: Format = :plain) -> Print { Print { file: copy file.bytes, format } }
 
 test "a control file from BSD's lpr" {
@@ -33,6 +35,18 @@ test "a name may be in UTF-8 or Latin-1, and is cut to one short line" {
 test "a name from Windows keeps its dashes and euro signs" {
   expect parse(concat(["JCaf", [0xe9], " ", [0x96], " 5 ", [0x80], "\nfdfA\n"])).title
     == "Café – 5 €"
+}
+
+test "each byte of a title, owner or host that isn't UTF-8 reads as it does in Windows-1252" {
+  title_letter = each("J", "T", "N")
+  for byte in 0x80..=0xff {
+    name = concat(["1", [u8(byte)], "2"])
+    control = parse(concat([title_letter, name, "\nP", name, "\nH", name, "\nfdfA\n"]))
+
+    // The library marks the five bytes that are unassigned, and we show a space.
+    expected = charset.table_for(:windows_1252).decode_lossy(name).replace("\u{fffd}", " ")
+    expect control.title == expected and control.owner == expected and control.host == expected
+  }
 }
 
 test "a job is refused if any of its files isn't text" {

@@ -1,3 +1,5 @@
+import charset
+
 fn plain(contents: [u8]) -> Text { typeset(contents, :plain) }
 
 test "lines may end in LF, CR LF or CR" {
@@ -63,6 +65,16 @@ test "text from Windows keeps its dashes, quotes and euro signs" {
   contents =
     concat(["Balance ", [0x96], "250.00 ", [0x80], "\r\nO", [0x92], "Neil", [0x81], "\r\n"])
   expect plain(contents) == "Balance –250.00 €\nO’Neil\n"
+}
+
+test "each byte of a line that isn't UTF-8 reads as it does in Windows-1252" (format: Format) {
+  for byte in 0x80..=0xff {
+    line = concat([" 1", [u8(byte)], "2"])
+
+    // The library marks the five bytes that are unassigned, and we drop them.
+    expected = charset.table_for(:windows_1252).decode_lossy(line).replace("\u{fffd}", "")
+    expect typeset(line, format).trim() == expected.trim()
+  }
 }
 
 test "in FORTRAN's format, the first column moves the paper" {
