@@ -18,11 +18,6 @@
 - **Should a sender be able to keep its place for ever?** One that sends a byte every five minutes
   does, and with a memory limit of 512 MB, five of those shut out everyone else. We allow it, since
   an old system may be slow. The alternative is a time limit for a whole job.
-- **Should more of a printer's habits be followed?** A vertical tab, and the bytes 80 to 9F (hex) in
-  Latin-1, are dropped, so Windows' `€` is lost, and text on both sides of one runs together. A zero
-  that's slashed by a backspace reads as `/`. In FORTRAN's format the first character is always the
-  carriage control, so if a NUL, a CR or a form feed comes before the real one, that's printed. Each
-  other reading is wrong for some sender. Jobs are kept as they were sent, so we can change our mind.
 
 ## Rules that must always hold
 1. A chapter is a whole report: its job's control file, and every data file that it names, arrived
@@ -45,8 +40,8 @@
 - A data file is refused if one of the same name is still waiting on that connection. So is a
   control file that names a data file which a waiting control file also names.
 - A job with no name is "Untitled". A title, an owner or a host is cut to 200 bytes. Times are in UTC.
-- Each line of text is read as UTF-8, or else as Latin-1. In a file with no LF, CR ends a line. A
-  byte order mark at the start of a file is dropped.
+- In a file with no LF, CR ends a line.
+- A byte order mark at the start of a file is dropped.
 - Text that's overprinted for bold or underlining is shown once, plain. A row of underscores is an
   underline if any of it is under text. A line that's printed over different text gets a line of its
   own, but after a backspace the later character wins.

@@ -46,6 +46,12 @@ These are left out:
 - Printer languages. PostScript or PCL that's sent as text is shown as text.
 - The rule that a sender's port is from 721 to 731, and LPRng's extensions.
 
+## How text is read
+**Code pages.** Each line of a file is read as UTF-8, or as Windows-1252 if any of it isn't UTF-8.
+So is a title, an owner or a host. Windows-1252's five unassigned bytes (81, 8D, 8F, 90 and 9D) are
+dropped from text, and are spaces in a title, an owner or a host. No other code page is guessed at,
+so text in one, such as DOS's 437 or EBCDIC, shows the wrong characters.
+
 ## What's proved, and what's tested
 The numbers are those of the rules in NOTES.md. The proofs take the word of Stet's libraries for the
 store, the connection and paths. They follow a job as far as its saved copy. That the pages show that

@@ -1,5 +1,6 @@
 // A job's control file (RFC 1179, section 7). Each line is one letter, and then its operand.
 import ./refusal { Refusal }
+import ./windows_1252
 
 // The RFC allows 131 bytes at most, but many senders ignore that.
 const max_label_size = 200
@@ -76,7 +77,7 @@ fn label(lines: [[u8]], letter: u8) -> Text? {
   for line in lines {
     if line.first() != letter { continue }
     var text = ""
-    for char in (line[1..].utf8() else Text.from_latin1(line[1..])).chars {
+    for char in (line[1..].utf8() else windows_1252.decode(line[1..])).chars {
       text.push_char(if char.is_unsafe_to_print() { ' ' } else { char })
     }
 

@@ -25,7 +25,7 @@ test "a job with no name takes its title, or else its source file's name" {
   expect parse("fdfA\n").title == "Untitled"
 }
 
-test "a name may be in UTF-8 or Latin-1, and is cut to one short line" {
+test "a name may be in UTF-8 or Windows-1252, and is cut to one short line" {
   expect parse("Jcafé\nfdfA\n").title == "café"
   expect parse(concat(["Jcaf", [0xe9], "\nfdfA\n"])).title == "café"
   expect parse("Ja\u{1b}b\u{0}\nfdfA\n").title == "a b"

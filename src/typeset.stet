@@ -1,5 +1,6 @@
 // Turns what was meant for a line printer into pages of plain text.
 import ./control { Format }
+import ./windows_1252
 
 const backspace = '\u{8}'
 pub const form_feed = '\u{c}'
@@ -18,7 +19,7 @@ pub fn typeset(contents: [u8], format: Format) -> Text {
   line_end: u8 = if contents.has('\n') { '\n' } else { '\r' }
   var printer = Printer {}
   for bytes in (contents.strip_prefix(byte_order_mark) else contents).split(line_end) {
-    line = bytes.utf8() else Text.from_latin1(bytes)
+    line = bytes.utf8() else windows_1252.decode(bytes)
     match format {
       :plain => {
         printer.print(line)

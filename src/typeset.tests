@@ -57,7 +57,7 @@ test "text that's too wide for any printer is kept, but isn't overprinted" {
   expect plain("one\n{widest}xxx\r\n{" ".repeat(65 << 10)}\ntwo\n") == "one\n{widest}xxx\n\ntwo\n"
 }
 
-test "a line that isn't UTF-8 is read as Latin-1" {
+test "a line that isn't UTF-8 is read as Windows-1252" {
   expect plain(concat(["£5 €6\n", [0xa3], "7\n"])) == "£5 €6\n£7\n"
 }
 

@@ -3,8 +3,9 @@ import exec
 import settings
 import ./driver { print, read_book, start_with_memory }
 
-// These are the kinds of byte that a page treats differently. 0xc4 is a letter in Latin-1.
-const kinds: List<u8> = ['x', '"', 0xc4, '_', ' ', '\t', '\n', '\r', 0x0c, 0x08]
+// These are the kinds of byte that a page treats differently. In Windows-1252, 0xc4 is a letter,
+// and 0x80 is a euro sign, which takes three bytes in UTF-8.
+const kinds: List<u8> = ['x', '"', 0xc4, 0x80, '_', ' ', '\t', '\n', '\r', 0x0c, 0x08]
 
 // Saving a job takes up to about ten times its size, so this server has little room to spare.
 fn main() {
