@@ -13,6 +13,16 @@ test "a form feed starts a page, and blank paper is left out" {
   expect plain(each("", " \n\u{c}\n")) == ""
 }
 
+test "a vertical tab moves down one line, to the left margin" {
+  expect plain("Qty 100\u{b}200 units\r\n\u{b}End\r\n") == "Qty 100\n200 units\n\nEnd\n"
+  expect plain("a\u{b}b\rc\r") == "a\nb\nc\n"
+}
+
+test "Unicode's line breaks do too, but only in UTF-8" {
+  expect plain("100\u{85}200\u{2028}300\n") == "100\n200\n300\n"
+  expect plain(concat(["100", [0x85], "200\n"])) == "100…200\n"
+}
+
 test "bold and underlined text is shown once" {
   expect plain("T\u{8}To\u{8}o _\u{8}d_\u{8}o i\u{8}_t\u{8}_\n") == "To do it\n"
   expect plain("TOTAL\rTOTAL\r_____\n") == "TOTAL\n"
@@ -80,6 +90,10 @@ test "each byte of a line that isn't UTF-8 reads as it does in Windows-1252" (fo
 test "in FORTRAN's format, the first column moves the paper" {
   report = "1TITLE\n+_____\n one\n0two\n-three\n\n four\n1next\n"
   expect typeset(report, :fortran) == "TITLE\none\n\ntwo\n\n\nthree\n\nfour\n\u{c}next\n"
+}
+
+test "what follows a vertical tab or a form feed has no carriage control of its own" {
+  expect typeset(" a\u{b}1b\n\u{c}1250.00\n", :fortran) == "a\n1b\n\u{c}1250.00\n"
 }
 
 test "a byte order mark doesn't take up the first column" {
