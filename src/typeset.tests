@@ -204,6 +204,38 @@ test "however the carriage moves, each letter is shown in the column where it wa
   expect shown_columns(plain("{contents}\n")) == paper
 }
 
+// Every way to move the paper down. These are all of Unicode's line breaks but a lone CR.
+table Feed            | sent: Str {
+  lf                  | "\n"
+  cr_lf               | "\r\n"
+  vertical_tab        | "\u{b}"
+  next_sheet          | "\u{c}"
+  next_line           | "\u{85}"
+  line_separator      | "\u{2028}"
+  paragraph_separator | "\u{2029}"
+}
+
+test "however the paper is fed, each figure is shown on the line where it was struck" (
+  steps: List<(Feed, List<Feed>, u8)>,
+  format: Format,
+) {
+  single_space = if format is :fortran { " " } else { "" }
+  var contents = "{single_space}100", paper = "100"
+  for (first, more, figure) in steps {
+    feeds = more + [first]
+    for feed in feeds {
+      contents.add(feed.sent)
+      if feed is :lf | :cr_lf { contents.add(single_space) }
+    }
+
+    contents.add("{figure}")
+    paper.add(if feeds.has(:next_sheet) { "\n\u{c}" } else { "\n".repeat(feeds.size) })
+    paper.add("{figure}")
+  }
+
+  expect typeset(contents, format) == "{paper}\n"
+}
+
 table Glyph     | char: Char {
   a_letter      | 'x'
   a_space       | ' '
