@@ -52,6 +52,10 @@ So is a title, an owner or a host. Windows-1252's five unassigned bytes (81, 8D,
 dropped from text, and are spaces in a title, an owner or a host. No other code page is guessed at,
 so text in one, such as DOS's 437 or EBCDIC, shows the wrong characters.
 
+**Lines.** LF ends a line, or CR does in a file with no LF. A vertical tab moves down one line, to
+the left margin, and so do U+0085, U+2028 and U+2029 in UTF-8. Those four only move the paper: none
+counts as an LF, and the text on both sides of one is read in the same code page.
+
 ## What's proved, and what's tested
 The numbers are those of the rules in NOTES.md. The proofs take the word of Stet's libraries for the
 store, the connection and paths. They follow a job as far as its saved copy. That the pages show that

@@ -1,4 +1,5 @@
 // Turns what was meant for a line printer into pages of plain text.
+import unicode
 import ./control { Format }
 import ./windows_1252
 
@@ -60,18 +61,30 @@ fn Printer.print_fortran(edit self, line: Str) {
 
 // Prints from the left margin. A "pass" is what's struck before the carriage next returns.
 fn Printer.print(edit self, text: Str) {
-  for i, on_one_page in text.split(form_feed) {
-    if i > 0 { @feed_page() }
-    for pass in on_one_page.split('\r') {
-      if pass.size <= max_pass_size {
-        for layer in take layers_of(pass) { @strike(layer) }
-      } else {
-        @end_line()
-        @write(pass)
-      }
+  var start = 0
+  for (at, char) in unicode.char_indices(text) {
+    if char == '\r' or char == form_feed or feeds_line(char) {
+      @print_pass(text[start..at])
+      if char == form_feed { @feed_page() }
+      if feeds_line(char) { @feed_line() }
+      start = at + char.utf8_size()
     }
   }
+
+  @print_pass(text[start..])
 }
+
+fn Printer.print_pass(edit self, pass: Str) {
+  if pass.size <= max_pass_size {
+    for layer in take layers_of(pass) { @strike(layer) }
+  } else {
+    @end_line()
+    @write(pass)
+  }
+}
+
+// These are a vertical tab, and Unicode's next line, line separator and paragraph separator.
+fn feeds_line(char: Char) -> Bool { char is '\u{b}' | '\u{85}' | '\u{2028}' | '\u{2029}' }
 
 fn is_printable(char: Char) -> Bool { char == '\t' or not char.is_unsafe_to_print() }
 
