@@ -92,6 +92,12 @@ test "in FORTRAN's format, the first column moves the paper" {
   expect typeset(report, :fortran) == "TITLE\none\n\ntwo\n\n\nthree\n\nfour\n\u{c}next\n"
 }
 
+test "the carriage control comes after any CRs and NULs that start its line" {
+  report =
+    each("1HEAD\n\r0250.00\n\r1300.00\n\r", "1HEAD\r\n\u{0}\u{0}0250.00\r\n\u{0}\u{0}1300.00\r\n")
+  expect typeset(report, :fortran) == "HEAD\n\n250.00\n\u{c}300.00\n"
+}
+
 test "what follows a vertical tab or a form feed has no carriage control of its own" {
   expect typeset(" a\u{b}1b\n\u{c}1250.00\n", :fortran) == "a\n1b\n\u{c}1250.00\n"
 }
