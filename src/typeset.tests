@@ -242,6 +242,45 @@ test "however the paper is fed, each figure is shown on the line where it was st
   expect typeset(contents, format) == "{paper}\n"
 }
 
+// Each carriage control that moves the paper, and what it puts between two lines.
+table Mover    | sent: Str | gap: Str {
+  one_line     | " "       | "\n"
+  two_lines    | "0"       | "\n\n"
+  three_lines  | "-"       | "\n\n\n"
+  top_of_sheet | "1"       | "\n\u{c}"
+  a_form_feed  | "\u{c}"   | "\n\u{c}"
+  a_line_break | "\u{b}"   | "\n"
+  any_other    | "7"       | "\n"
+}
+
+table LineEnd | sent: Str {
+  unix        | "\n"
+  dos         | "\r\n"
+  acorn       | "\n\r"
+  old_mac     | "\r"
+}
+
+type Pad = nul | extra_cr
+
+test "however FORTRAN's lines are ended and padded, each control is obeyed and isn't printed" (
+  lines: List<(List<Pad>, Mover, u8)>,
+  line_end: LineEnd,
+) {
+  var contents = "", paper = ""
+  for (padding, mover, figure) in lines {
+    for pad in padding {
+      // Where CR ends the lines, another would be a blank line.
+      contents.add(if pad is :extra_cr and line_end is not :old_mac { "\r" } else { "\u{0}" })
+    }
+
+    contents.add("{mover.sent}{figure}{line_end.sent}")
+    if not paper.is_empty() { paper.add(mover.gap) }
+    paper.add("{figure}")
+  }
+
+  expect typeset(contents, :fortran) == if lines.is_empty() { "" } else { "{paper}\n" }
+}
+
 table Glyph     | char: Char {
   a_letter      | 'x'
   a_space       | ' '
