@@ -56,6 +56,20 @@ so text in one, such as DOS's 437 or EBCDIC, shows the wrong characters.
 the left margin, and so do U+0085, U+2028 and U+2029 in UTF-8. Those four only move the paper: none
 counts as an LF, and the text on both sides of one is read in the same code page.
 
+**Carriage control.** In a file that's printed with `r`, any NULs and CRs at the start of a line are
+skipped. The next character is the control, whatever it is, and is never shown:
+
+| Control | Before the line is printed |
+|-|-|
+| `+` | The paper stays, so this line overprints the last |
+| `0` | It moves down two lines |
+| `-` | It moves down three lines |
+| `1`, or a form feed | A new sheet begins |
+| A space, or anything else, such as a vertical tab | It moves down one line |
+
+A line has just that one control. What follows a vertical tab, a Unicode line break, a form feed or
+a CR within it is text.
+
 ## What's proved, and what's tested
 The numbers are those of the rules in NOTES.md. The proofs take the word of Stet's libraries for the
 store, the connection and paths. They follow a job as far as its saved copy. That the pages show that

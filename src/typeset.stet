@@ -7,6 +7,9 @@ const backspace = '\u{8}'
 pub const form_feed = '\u{c}'
 const byte_order_mark = "\u{feff}"
 
+// What the end of one line may leave at the start of the next. It takes up no column.
+const line_padding = ascii_set("\u{0}\r")
+
 const tab_width = 8  // as in a browser
 
 // Overprinting takes several bytes for each column, so it's only worked out up to this size, which
@@ -45,7 +48,8 @@ type Printer {
 }
 
 // The first column moves the paper before the rest is printed.
-fn Printer.print_fortran(edit self, line: Str) {
+fn Printer.print_fortran(edit self, padded: Str) {
+  line = padded[padded.bytes.skip(0, line_padding)..]
   var chars = line.chars
   mover = chars.next() else ' '
   if mover != '+' { @feed_line() }
