@@ -49,6 +49,17 @@ test "a line that's printed over other text gets a line of its own" {
   expect plain("abcdefghi\r\tdef\n") == "abcdefghi\n\tdef\n"
 }
 
+test "a zero that's slashed by a backspace is a zero" {
+  expect plain("Total 10\u{8}//\u{8}0\n") == "Total 100\n"
+  expect plain("10\u{8}/0\u{8}/\n") == "100\n"
+}
+
+test "any other slash is a slash" {
+  expect plain("7\u{8}/\n") == "/\n"
+  expect plain("1/0\n") == "1/0\n"
+  expect plain("100\r //\n") == "100\n //\n"
+}
+
 test "a tab moves the carriage, and prints nothing" {
   expect plain("abc\u{8}\u{8}\u{8}\tdef\n") == "abc\tdef\n"
   expect plain("abc\r\tdef\n") == "abc\tdef\n"
