@@ -292,6 +292,42 @@ test "however FORTRAN's lines are ended and padded, each control is obeyed and i
   expect typeset(contents, :fortran) == if lines.is_empty() { "" } else { "{paper}\n" }
 }
 
+test "of two characters in one column, the later is shown, unless they make a slashed zero" {
+  marks = List.filled_by(128, i => Char(u8(i))).filter(char => char is '!'..='~' and char != '_')
+  for earlier in marks {
+    for later in marks {
+      shown = if "{earlier}{later}" is "0/" | "/0" { '0' } else { later }
+      expect plain("{earlier}\u{8}{later}\n") == "{shown}\n"
+    }
+  }
+}
+
+type Strike = digit_again | slash | underline
+
+test "however a figure's zeros are slashed, even in bold or underlined, it reads the same" (
+  figure: u32,
+  before: List<Strike>,
+  after: List<Strike>,
+  is_by_character: Bool,
+) {
+  digits = "{figure}0".char_list()
+  layers = (before + [Strike.digit_again] + after).map(strike => {
+    digits.map(digit => match strike {
+      :digit_again => "{digit}"
+      :slash => if digit == '0' { "/" } else { " " }
+      :underline => "_"
+    })
+  })
+
+  struck = if is_by_character {
+    List.filled_by(digits.size, i => layers.map(layer => layer[i]).join("\u{8}")).join("")
+  } else {
+    layers.map(layer => layer.join("")).join("\u{8}".repeat(digits.size))
+  }
+
+  expect plain("1/{struck}/2\n") == "1/{figure}0/2\n"
+}
+
 table Glyph     | char: Char {
   a_letter      | 'x'
   a_space       | ' '
