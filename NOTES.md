@@ -41,14 +41,9 @@
   control file that names a data file which a waiting control file also names.
 - A job with no name is "Untitled". A title, an owner or a host is cut to 200 bytes. Times are in UTC.
 - A byte order mark at the start of a file is dropped.
-- Text that's overprinted for bold or underlining is shown once, plain. A row of underscores is an
-  underline if any of it is under text. A line that's printed over different text gets a line of its
-  own, but after a backspace the later character wins.
 - A tab moves to the next stop, and there's one every eight columns.
-- A run of more than 64 KiB with no CR, line break or form feed is shown as it is, with no
-  overprinting.
-- Other control characters than tabs are dropped, and so are blank pages, and blank lines at the top
-  and bottom of a page.
+- Control characters that move neither the paper nor the carriage are dropped, and so are blank
+  pages, and blank lines at the top and bottom of a page.
 - Pages are written just after a job is acknowledged, or at the next start if the server stops first.
   Pages that were deleted come back with the book's next chapter. The contents are written last, so
   they wait for any backlog of that book's pages, and a restart begins that backlog again.

@@ -70,6 +70,17 @@ skipped. The next character is the control, whatever it is, and is never shown:
 A line has just that one control. What follows a vertical tab, a Unicode line break, a form feed or
 a CR within it is text.
 
+**Overprinting.** A column is struck again after a backspace, after a CR that doesn't end its line,
+or under FORTRAN's `+`. These overstrikes are understood:
+- Bold, where the same character is struck again, is shown once, plain.
+- So is underlined text. A row of underscores is an underline if any of it is under text.
+- Text that's struck in a line's blank columns joins that line.
+- Where a backspace puts `0` and `/` in one column, in either order, `0` is shown.
+
+No others are. After a backspace the later character wins, so a slashed `7` reads as `/`. After a CR
+or `+`, text that would hide other text gets a line of its own, even if it's a slash over a zero. A
+run of more than 64 KiB with no CR, line break or form feed is shown as it is, with no overprinting.
+
 ## What's proved, and what's tested
 The numbers are those of the rules in NOTES.md. The proofs take the word of Stet's libraries for the
 store, the connection and paths. They follow a job as far as its saved copy. That the pages show that

@@ -110,7 +110,8 @@ fn layers_of(pass: Str) -> [List<Char>; 3] {
         if text.get(column) is some(earlier) {
           if earlier == '_' { put_underscore(edit struck_first, column) }
           if char == '_' { put_underscore(edit struck_last, column) }
-          if is_ink(char) or earlier == '_' { text[column] = char }
+          slashes_zero = earlier == '0' and char == '/'
+          if (is_ink(char) and not slashes_zero) or earlier == '_' { text[column] = char }
         } else {
           text.push(char)
         }
