@@ -371,6 +371,28 @@ test "whatever fails, a job is a whole chapter or none, and an acknowledged one 
   })
 }
 
+// ## A backlog of pages
+
+// Sends one-line jobs on one connection, without waiting for each to be acknowledged.
+fn print_many(count: Size) {
+  replies = accepted.repeat(1 + 4 * count)
+  jobs = "\u{2}lp\n{job("report", "text").repeat(count)}"
+  expect write_bytes_until("vax", jobs, 1m, it => it.bytes().size >= replies.size).bytes()
+    == replies
+  close("vax")
+}
+
+test "once the contents list every chapter, they aren't written again" {
+  with_server(() => {
+    print_many(1)
+    set_disk_fault(:slow(10ms))  // so that jobs arrive faster than their pages are written
+    print_many(30)
+    wait(1m)
+    expect read_book().size == 31
+    expect count_writes_containing("<small>31 chapters</small>") == 1
+  })
+}
+
 // ## The server against a plain model
 
 // One queue's name begins the other's, and with two file names, jobs often overlap.
