@@ -393,6 +393,42 @@ test "once the contents list every chapter, they aren't written again" {
   })
 }
 
+// Returns each page and link, in a book of up to this many chapters, that leads to a missing page.
+fn broken_links(max_count: Size) -> List<(Text, Text)> {
+  var broken = List<(Text, Text)>()
+  for number in 0..=max_count {
+    file = if number == 0 { "index.html" } else { "chapter-{number.zero_pad(4)}.html" }
+    html = read_file("data/books/lp/{file}") else continue
+    for link in html.split_text("href='./")[1..] {
+      target = link.cut('\'').0
+      if read_file("data/books/lp/{target}") is none { broken.push((file, target)) }
+    }
+  }
+
+  broken
+}
+
+// Runs `scene`, and checks the links between every two pages that are written meanwhile.
+fn watch_links(max_count: Size, scene: concurrent fn()) {
+  set_disk_fault(:slow(100ms))  // Each page has to be synced, so it takes longer than that.
+  tasks.cancel_when(scene, () => {
+    while tasks.sleep(50ms) is :woke { expect broken_links(max_count) == [] }
+  })
+}
+
+test "while jobs arrive, no page links to one that isn't there yet" {
+  with_server(() => {
+    print_many(1)
+    wait(1s)
+    watch_links(7, () => {
+      print_many(6)
+      wait(10s)
+    })
+
+    expect read_book().size == 7
+  })
+}
+
 // ## The server against a plain model
 
 // One queue's name begins the other's, and with two file names, jobs often overlap.
