@@ -393,15 +393,27 @@ test "once the contents list every chapter, they aren't written again" {
   })
 }
 
+// A book's pages are its contents, and then its chapters.
+fn page_files(chapter_count: Size) -> List<Text> {
+  List.filled_by(chapter_count + 1, i => if i == 0 {
+    "index.html"
+  } else {
+    "chapter-{i.zero_pad(4)}.html"
+  })
+}
+
+// Returns none if the page isn't there.
+fn links_of(file: Str) -> Set<Text>? {
+  html = try read_file("data/books/lp/{file}")
+  Set.of(html.split_text("href='./")[1..].map(link => copy link.cut('\'').0))
+}
+
 // Returns each page and link, in a book of up to this many chapters, that leads to a missing page.
 fn broken_links(max_count: Size) -> List<(Text, Text)> {
   var broken = List<(Text, Text)>()
-  for number in 0..=max_count {
-    file = if number == 0 { "index.html" } else { "chapter-{number.zero_pad(4)}.html" }
-    html = read_file("data/books/lp/{file}") else continue
-    for link in html.split_text("href='./")[1..] {
-      target = link.cut('\'').0
-      if read_file("data/books/lp/{target}") is none { broken.push((file, target)) }
+  for file in page_files(max_count) {
+    for link in links_of(file) else continue {
+      if links_of(link) is none { broken.push((file, link)) }
     }
   }
 
@@ -426,6 +438,34 @@ test "while jobs arrive, no page links to one that isn't there yet" {
     })
 
     expect read_book().size == 7
+  })
+}
+
+test "in a new, an old or a deleted book, a power failure neither breaks a link nor loses one" {
+  set_time_limit(120s)
+  (old_count, is_deleted) = each((0, false), (1, false), (3, true))
+  until_failure = 200ms * each(0..12)
+  files = page_files(4)
+  with_server(() => {
+    print_many(old_count)
+    wait(1s)
+    if is_deleted {
+      for file in page_files(old_count) { remove_file("data/books/lp/{file}") }
+    }
+
+    watch_links(4, () => {
+      print_many(4 - old_count)
+      wait(until_failure)
+      power_loss()
+      start([])
+      wait(10s)
+    })
+
+    expect read_book() == List.filled(4, ("report", "text"))
+    for number in 1..=4 {
+      neighbors = [0, number - 1, number + 1].filter(i => i <= 4).map(i => copy files[i])
+      expect links_of(files[number]) == some(Set.of(neighbors))
+    }
   })
 }
 
