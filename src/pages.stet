@@ -70,11 +70,14 @@ pub fn contents<E>(
   add("</ol>\n")
 }
 
+// Which of its neighbors a chapter's page links to.
+pub data Links { previous: Bool, next: Bool }
+
 // `texts` has the text of each of the job's files, once it's been typeset.
-pub data Chapter { number: Int, is_last: Bool, heading: Heading, texts: List<Frozen<Text>> }
+pub data Chapter { number: Int, links: Links, heading: Heading, texts: List<Frozen<Text>> }
 
 pub fn chapter<E>(queue: QueueName, shown: Chapter, add: fn(Html) fails E) fails E {
-  links = chapter_links(queue, shown.number, shown.is_last)
+  links = chapter_links(queue, shown.number, shown.links)
   add(head("{shown.heading.title} – {queue}"))
   add("""
     {links}
@@ -98,13 +101,13 @@ pub fn chapter<E>(queue: QueueName, shown: Chapter, add: fn(Html) fails E) fails
   add("</main>\n{links}\n")
 }
 
-fn chapter_links(queue: QueueName, number: Int, is_last: Bool) -> Html {
+fn chapter_links(queue: QueueName, number: Int, wanted: Links) -> Html {
   var links: Html = "<a href='./{contents_file}'>Contents of {queue}</a>"
-  if number > 1 {
+  if wanted.previous {
     links.add(" <a rel='prev' href='./{chapter_file(number - 1)}'>Previous</a>")
   }
 
-  if not is_last {
+  if wanted.next {
     links.add(" <a rel='next' href='./{chapter_file(number + 1)}'>Next</a>")
   }
 

@@ -1,6 +1,7 @@
 import ./typeset { typeset }
 
 const noon = Moment.from_seconds(1_799_236_800)
+const no_links = Links { previous: false, next: false }
 
 fn heading(title: Str, owner: Str = "", host: Str = "") -> Heading {
   Heading { title, owner, host, received: noon }
@@ -18,9 +19,9 @@ fn page_of(queue: QueueName, shown: Chapter) -> Text {
   html
 }
 
-fn chapter_of(files: [Str], number: Int = 1, is_last: Bool = true) -> Text {
+fn chapter_of(files: [Str], number: Int = 1, links: Links = no_links) -> Text {
   texts = files.map(file => Frozen.of(typeset(file, :plain)))
-  page_of("lp", Chapter { number, is_last, heading: heading("Sales"), texts })
+  page_of("lp", Chapter { number, links, heading: heading("Sales"), texts })
 }
 
 test "the contents link to each chapter, and say who printed it" {
@@ -48,7 +49,7 @@ test "a chapter links to the contents, and to the neighbors that it has" {
   only = chapter_of(["text"])
   expect only.contains("href='./index.html'") and not only.contains("chapter-")
 
-  middle = chapter_of(["text"], number: 2, is_last: false)
+  middle = chapter_of(["text"], number: 2, links: Links { previous: true, next: true })
   expect middle.contains("rel='prev' href='./chapter-0001.html'")
   expect middle.contains("rel='next' href='./chapter-0003.html'")
 }
@@ -60,7 +61,7 @@ test "nothing that a sender wrote becomes markup" {
   texts: List<Frozen<Text>> = [Frozen.of(copy attack)]
   for html in [
     contents_of(queue, [hostile]),
-    page_of(queue, Chapter { number: 1, is_last: true, heading: hostile, texts }),
+    page_of(queue, Chapter { number: 1, links: no_links, heading: hostile, texts }),
   ] {
     expect html.contains("&lt;script&gt;") and not html.contains("<script")
   }

@@ -7,6 +7,7 @@ import json { Json }
 import markup
 import tasks
 import server/jobs
+import server/rules
 import server/saved_state { Tx }
 import server/store
 import ./pages
@@ -65,31 +66,42 @@ fn publish(books: Path, queue: QueueName) -> Size {
   io.make_folders(folder)
   present = Set.of(io.list_names(folder))
 
-  // Going backward, with the contents last, a reader is never offered a page that isn't there yet.
-  // The chapter that used to be the last one is written again, since it needs a link to the next.
-  for number in reverse 1..=book.chapter_count {
-    file = pages.chapter_file(number)
-    if number < book.published_count and present.has(file) { continue }
-    chapter = pages.Chapter {
-      number,
-      is_last: number == book.chapter_count,
-      heading: database.state().heading(queue, number),
-      texts: typeset_chapter(queue, number),
-    }
-
-    save_page(folder, file, add => pages.chapter(queue, chapter, add))
+  // A page that was deleted is no longer published, or a later try could take its draft as
+  // finished.
+  for number in 1..book.published_count {
+    if present.has(pages.chapter_file(number)) { continue }
+    database.change(rules.no_caller(), (state, _) => state.mark_published(queue, number - 1))
+    break
   }
 
-  save_page(folder, pages.contents_file, add => {
-    pages.contents(
-      queue,
-      book.chapter_count,
-      number => database.state().heading(queue, number),
-      add,
-    )
-  })
+  // No page links to one that isn't there yet. Going backward, with the contents last, sees to the
+  // links that lead on. A link that leads back needs a draft there, which links to no chapter.
+  if not present.has(pages.contents_file) { save_contents(folder, queue, 0) }
+  for number in reverse 1..=book.chapter_count {
+    // The chapter that used to be the last one is written again, since it needs a link to the next.
+    if number < book.published_count and present.has(pages.chapter_file(number)) { continue }
+    links = pages.Links { previous: number > 1, next: number < book.chapter_count }
+    if links.previous and not present.has(pages.chapter_file(number - 1)) {
+      save_chapter(folder, queue, number - 1, pages.Links { previous: false, next: false })
+    }
 
+    save_chapter(folder, queue, number, links)
+  }
+
+  save_contents(folder, queue, book.chapter_count)
   book.chapter_count
+}
+
+fn save_contents(folder: Path, queue: QueueName, chapter_count: Size) {
+  save_page(folder, pages.contents_file, add => {
+    pages.contents(queue, chapter_count, number => database.state().heading(queue, number), add)
+  })
+}
+
+fn save_chapter(folder: Path, queue: QueueName, number: Int, links: pages.Links) {
+  heading = database.state().heading(queue, number)
+  chapter = pages.Chapter { number, links, heading, texts: typeset_chapter(queue, number) }
+  save_page(folder, pages.chapter_file(number), add => pages.chapter(queue, chapter, add))
 }
 
 // That's done on another core, so that senders don't wait for a long report.
