@@ -1,11 +1,11 @@
 // Turns what was meant for a line printer into pages of plain text.
-import unicode
 import ./control { Format }
 import ./windows_1252
 
 const backspace = '\u{8}'
 pub const form_feed = '\u{c}'
 const byte_order_mark = "\u{feff}"
+const printable_ascii = ascii_set_where(byte => byte is ' '..='~')
 
 // What the end of one line may leave at the start of the next. It takes up no column.
 const line_padding = ascii_set("\u{0}\r")
@@ -65,14 +65,18 @@ fn Printer.print_fortran(edit self, padded: Str) {
 
 // Prints from the left margin. A "pass" is what's struck before the carriage next returns.
 fn Printer.print(edit self, text: Str) {
-  var start = 0
-  for (at, char) in unicode.char_indices(text) {
+  var start = 0, at = 0
+  loop {
+    at = text.bytes.skip(at, printable_ascii)  // That's most text, and is quicker than decoding it.
+    (char, size) = text.bytes.decode_char(at) else break
     if char == '\r' or char == form_feed or feeds_line(char) {
       @print_pass(text[start..at])
       if char == form_feed { @feed_page() }
       if feeds_line(char) { @feed_line() }
-      start = at + char.utf8_size()
+      start = at + size
     }
+
+    at += size
   }
 
   @print_pass(text[start..])
