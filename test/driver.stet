@@ -4,9 +4,13 @@ import io
 import net
 import tasks
 
-pub fn start_server(port: net.Port, settings: List<exec.EnvVar> = []) -> exec.Child {
+pub fn start_server(
+  port: net.Port,
+  settings: List<exec.EnvVar> = [],
+  data: Path = "data",
+) -> exec.Child {
   program = Env.get("PROGRAM") else panic("PROGRAM isn't set")
-  command = exec.any_program(program, ["--listen", "127.0.0.1:{port}"])
+  command = exec.any_program(program, ["--listen", "127.0.0.1:{port}", "--data", data.display()])
   :started(server) = exec.start(command, exec.Start { output: :pipe, error: :inherit, settings })
     else panic("the server didn't start")
   if Exec.stream(server, :output)?.next() is none { panic("the server didn't start") }
@@ -14,9 +18,9 @@ pub fn start_server(port: net.Port, settings: List<exec.EnvVar> = []) -> exec.Ch
 }
 
 // The server begins with no data, so that it has nothing else to spend its memory on.
-pub fn start_with_memory(port: net.Port, limit: Setting) -> exec.Child {
-  if io.exists("data") { io.remove_tree("data") }
-  start_server(port, [exec.EnvVar { name: "STET_MEMORY", value: limit }])
+pub fn start_with_memory(port: net.Port, limit: Setting, data: Path = "data") -> exec.Child {
+  if io.exists(data) { io.remove_tree(data) }
+  start_server(port, [exec.EnvVar { name: "STET_MEMORY", value: limit }], data)
 }
 
 pub fn is_accepted(server: net.Conn, message: [u8]) -> Bool {
@@ -48,12 +52,12 @@ pub fn print_many(port: net.Port, queue: Str, count: Size, labels: Str = "") {
 }
 
 // Waits for a book to have this many chapters, and returns their pages.
-pub fn read_book(queue: Str, chapter_count: Int) -> List<Text> {
-  contents: Path = "data/books/{queue}/index.html"
+pub fn read_book(queue: Str, chapter_count: Int, data: Path = "data") -> List<Text> {
+  contents: Path = "{data}/books/{queue}/index.html"
   for _ in 0..600 {
     if io.exists(contents) and io.read_text(contents).count("<li>") == chapter_count {
       return List.filled_by(chapter_count, i => {
-        io.read_text("data/books/{queue}/chapter-{(i + 1).zero_pad(4)}.html")
+        io.read_text("{data}/books/{queue}/chapter-{(i + 1).zero_pad(4)}.html")
       })
     }
 
