@@ -1,23 +1,8 @@
 # Notes
 
 ## Open questions
-- **Does an abort take back a job that's already complete?** RFC 1179 has it remove every file that
-  the connection has sent, but SPEC.md has it discard "an incomplete job". We follow SPEC.md: a job
-  is a chapter as soon as its last file is acknowledged, and stays one.
-- **What about a data file of unknown length?** RFC 1179 lets a sender give a size of 0 and end the
-  file by closing the connection. That looks just like a dropped connection, so we could never know
-  that the file is whole, and we refuse it at once, while the sender is still listening. A file
-  that's really empty is announced in the same way, so it's refused too.
-- **Whose is a file, when two jobs overlap on one connection and use the same name for it?** Only
-  its name ties a data file to a job, so we refuse a second data file, or a second control file, for
-  a name that's still waiting. One overlap can't be seen: one job's control file names a file, and
-  the only file of that name so far is another job's, whose own control file hasn't come. Those are
-  the very bytes of an ordinary job, so we pair them. A spare copy of an earlier job's file looks the
-  same. Rule 4 relies on a sender's not doing either. We could refuse a name that a connection has
-  used before, but that would turn away a sender that gives every job the same names.
-- **Should a sender be able to keep its place for ever?** One that sends a byte every five minutes
-  does, and with a memory limit of 512 MB, five of those shut out everyone else. We allow it, since
-  an old system may be slow. The alternative is a time limit for a whole job.
+- **How far does a vertical tab move the paper when it starts a FORTRAN line?** We take it as the
+  carriage control itself, like a form feed there, so it moves down one line and leaves no blank one.
 
 ## Rules that must always hold
 1. A chapter is a whole report: its job's control file, and every data file that it names, arrived
@@ -28,6 +13,9 @@
 5. Once the server has acknowledged my job, its chapter is in the book and stays as it is, even
    after a crash or a power failure.
 6. Nothing that's printed can run as markup in the ebook, or write a file outside its book's folder.
+7. Text that the printer put on separate lines is never run together, unless it's overprinted as
+   README.md says.
+8. Every link in a book leads to a page that's there, even while jobs are arriving.
 
 ## Other rules
 - A queue's name is 1 to 64 printable ASCII characters with no spaces, and case is ignored. In its
@@ -47,6 +35,10 @@
 - Pages are written just after a job is acknowledged, or at the next start if the server stops first.
   Pages that were deleted come back with the book's next chapter. The contents are written last, so
   they wait for any backlog of that book's pages, and a restart begins that backlog again.
+- Until then, a new book's contents list no chapters, and nor do contents that were deleted. A page
+  that's new, or is coming back, may briefly lack its Previous and Next links.
+- A page is made from its saved job each time that it's written, so an older chapter may then follow
+  newer rules for reading text. Its saved job, title, owner and host don't change.
 - A command's line may have 1,024 bytes, and a control file 64 KiB. A connection may have 64 control
   files, 256 data files and 16 MiB of text waiting, and may be silent for five minutes.
 - The server takes 1,000 books and 100,000 chapters in all, and then refuses jobs.

@@ -40,11 +40,18 @@ and `r` obeys FORTRAN carriage control. A job may have 16 MiB of text, in up to 
 
 These are left out:
 - Formats that aren't text (`c`, `d`, `g`, `n`, `o`, `t` and `v`). Such a job is refused.
-- Data files whose size is given as 0 or made up, which are refused too. On Windows, turn on "LPR
-  byte counting".
+- Data files whose size is given as 0 or made up, which are refused too, even if the file is really
+  empty. On Windows, turn on "LPR byte counting".
 - Banner pages, mail, indenting, page width, fonts, and `pr`'s page headings. Those lines are ignored.
 - Printer languages. PostScript or PCL that's sent as text is shown as text.
 - The rule that a sender's port is from 721 to 731, and LPRng's extensions.
+
+It also has these limits:
+- An abort doesn't take back a complete job. A job is a chapter once its last file is acknowledged.
+- A control file is paired with the waiting data file of that name on its connection, even if that's
+  a spare copy or another job's, since no server could tell.
+- A slow sender keeps its place, unless it's silent for five minutes. There's no time limit for a
+  whole job, so a few slow senders can keep others out.
 
 ## How text is read
 **Code pages.** Each line of a file is read as UTF-8, or as Windows-1252 if any of it isn't UTF-8.
@@ -98,7 +105,7 @@ Proved:
 - **Jobs don't mix (4).** A connection begins with no files, and only gets those that it reads. No two
   of its waiting jobs name the same file, and a waiting job's file is never replaced or given to
   another. A file is used by one job at most. A file's name is all that says whose it is, so there's
-  one overlap that no server could see (NOTES.md).
+  one overlap that no server could see (under "The protocol").
 - **An acknowledged job is saved (5).** A job's last file isn't acknowledged until the store has
   confirmed the save, and a failure is never answered as a success. That save makes this job the next
   chapter of the queue that the connection named, with its files, title, owner and host. It changes
@@ -118,8 +125,12 @@ Only tested:
 - Reading command lines, and a control file's title, owner, host, formats and order of files.
 - That a valid job is accepted, and that the whole server agrees with a plain model while several
   senders send, abort, hang up and lose power.
-- The way from the saved chapters to the pages: that the contents list each one, typesetting, links,
-  and that an acknowledged job reaches the book despite a crash, a power failure or a full disk.
+- The way from the saved chapters to the pages: that the contents list each one, and that an
+  acknowledged job reaches the book despite a crash, a power failure or a full disk.
+- How text is read: every byte of Windows-1252, and generated line breaks (7), carriage controls and
+  overstrikes.
+- That no page links to a missing one while jobs arrive, even if the power fails (8), and that
+  complete contents aren't written again.
 - That a job which the server has the memory to save is one that it has the memory to publish.
 - The limits on sizes, files, silence, senders, books and chapters.
 - That the log names no job or queue, and that other users can't read the files.
