@@ -1,5 +1,3 @@
-import charset
-
 fn print(file: Str, format: Format = :plain) -> Print { Print { file: copy file.bytes, format } }
 
 test "a control file from BSD's lpr" {
@@ -42,9 +40,7 @@ test "each byte of a title, owner or host that isn't UTF-8 reads as it does in W
   for byte in 0x80..=0xff {
     name = concat(["1", [u8(byte)], "2"])
     control = parse(concat([title_letter, name, "\nP", name, "\nH", name, "\nfdfA\n"]))
-
-    // The library marks the five bytes that are unassigned, and we show a space.
-    expected = charset.table_for(:windows_1252).decode_lossy(name).replace("\u{fffd}", " ")
+    expected = "1{windows_1252.reference(u8(byte), unassigned: " ")}2"
     expect control.title == expected and control.owner == expected and control.host == expected
   }
 }

@@ -1,5 +1,3 @@
-import charset
-
 fn plain(contents: [u8]) -> Text { typeset(contents, :plain) }
 
 test "lines may end in LF, CR LF or CR" {
@@ -91,10 +89,7 @@ test "text from Windows keeps its dashes, quotes and euro signs" {
 test "each byte of a line that isn't UTF-8 reads as it does in Windows-1252" (format: Format) {
   for byte in 0x80..=0xff {
     line = concat([" 1", [u8(byte)], "2"])
-
-    // The library marks the five bytes that are unassigned, and we drop them.
-    expected = charset.table_for(:windows_1252).decode_lossy(line).replace("\u{fffd}", "")
-    expect typeset(line, format).trim() == expected.trim()
+    expect typeset(line, format).trim() == "1{windows_1252.reference(u8(byte), unassigned: "")}2"
   }
 }
 

@@ -1,7 +1,6 @@
 // The code page for whatever isn't UTF-8. It's Latin-1, apart from the bytes 80 to 9F.
 
-// The five that are unassigned stay control characters, as they are in Latin-1. The charset library
-// would make them U+FFFD, which would be shown.
+// The five that are unassigned stay control characters, as they are in Latin-1.
 const from_0x80: List<Char> =
   "€\u{81}‚ƒ„…†‡ˆ‰Š‹Œ\u{8d}Ž\u{8f}\u{90}‘’“”•–—˜™š›œ\u{9d}žŸ".char_list()
 
