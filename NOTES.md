@@ -1,8 +1,7 @@
 # Notes
 
 ## Open questions
-- **How far does a vertical tab move the paper when it starts a FORTRAN line?** We take it as the
-  carriage control itself, like a form feed there, so it moves down one line and leaves no blank one.
+None.
 
 ## Rules that must always hold
 1. A chapter is a whole report: its job's control file, and every data file that it names, arrived
@@ -12,10 +11,15 @@
 4. My chapter never has another job's text in it, even if both jobs use the same file names.
 5. Once the server has acknowledged my job, its chapter is in the book and stays as it is, even
    after a crash or a power failure.
-6. Nothing that's printed can run as markup in the ebook, or write a file outside its book's folder.
+6. Nothing that's printed can run as markup in a page or a volume, or write a file outside its
+   book's folder.
 7. Text that the printer put on separate lines is never run together, unless it's overprinted as
    README.md says.
-8. Every link in a book leads to a page that's there, even while jobs are arriving.
+8. Every link in a book leads to a page or a volume that's there, even while jobs are arriving.
+9. Every acknowledged chapter ends up in exactly one volume, whole and in order, and never moves to
+   another.
+10. Whenever I copy a volume, even as jobs arrive or after a power failure, it's a complete EPUB that
+    opens.
 
 ## Other rules
 - A queue's name is 1 to 64 printable ASCII characters with no spaces, and case is ignored. In its
@@ -34,11 +38,24 @@
   pages, and blank lines at the top and bottom of a page.
 - Pages are written just after a job is acknowledged, or at the next start if the server stops first.
   Pages that were deleted come back with the book's next chapter. The contents are written last, so
-  they wait for any backlog of that book's pages, and a restart begins that backlog again.
+  they wait for any backlog of that book's pages and volumes, and a restart begins the pages again.
 - Until then, a new book's contents list no chapters, and nor do contents that were deleted. A page
   that's new, or is coming back, may briefly lack its Previous and Next links.
 - A page is made from its saved job each time that it's written, so an older chapter may then follow
   newer rules for reading text. Its saved job, title, owner and host don't change.
+- A volume is an EPUB 3 with EPUB 2's table of contents too. Its title is like `reports, volume 2`,
+  its language is `en`, and its modified time is when its last chapter was printed, to the second.
+- A volume's identifier never changes. It's made from the queue, the volume's number and when its
+  first chapter was printed, so a book that's begun again on other data has new ones.
+- In a volume, a chapter has its web page's heading, "Printed" line and text, but U+FFFE and U+FFFF
+  become U+FFFD. Its one entry in the table of contents is like `101. Sales, 2027-01-06`.
+- No document in a volume is over 256 KiB. A longer chapter is divided between sheets. A sheet is
+  divided between lines, or a line between characters, only if it's too large for a document alone.
+  So if the first sheet only fits without the heading, the heading has a page to itself.
+- The contents page links to each volume, above the chapters, as `Volume 1: chapters 1–100` or
+  `Volume 2: chapter 101`. Once it lists a chapter, that chapter's volume has it.
+- A volume is written only when it gains chapters or is missing, and a file that was cut short counts
+  as missing. It's made from its saved jobs, so one that has gained nothing has the same bytes.
 - A command's line may have 1,024 bytes, and a control file 64 KiB. A connection may have 64 control
   files, 256 data files and 16 MiB of text waiting, and may be silent for five minutes.
 - The server takes 1,000 books and 100,000 chapters in all, and then refuses jobs.
