@@ -126,7 +126,7 @@ fn sheet<E>(text: Str, add: fn(Html) fails E) fails E {
   add("</pre>\n")
 }
 
-fn byline(heading: Heading) -> Text {
+pub fn byline(heading: Heading) -> Text {
   clock = time.time_of_day(heading.received)
   var line = "Printed {time.date(heading.received)} at {clock.hour.zero_pad(2)}:{clock.minute.zero_pad(2)} UTC"
   if not heading.owner.is_empty() { line.add(" by {heading.owner}") }

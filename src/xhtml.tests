@@ -1,0 +1,106 @@
+import ./typeset { typeset }
+
+const noon = Moment.from_seconds(1_799_236_800)
+
+fn documents_of(files: [Str], title: Str = "Sales") -> List<Text> {
+  var documents = List<Text>()
+  texts = files.map(file => Frozen.of(typeset(file, :plain)))
+  heading = Heading { title, owner: "ann", host: "vax", received: noon }
+  chapter(7, heading, texts, it => documents.push(it))
+  expect documents.all(it => it.size <= 262_144 and it.ends_with("</body>\n</html>\n"))
+  documents
+}
+
+// Returns the text of each `pre` element.
+fn blocks_of(xhtml: Str) -> List<Text> {
+  xhtml.split_text("<pre")[1..].map(block => {
+    (tag_and_text, rest) = block.cut_text("</pre>")
+    expect rest is not none
+    text = tag_and_text.cut('>').1 else panic("a tag has an end")
+    text.replace("&lt;", "<").replace("&quot;", "\"")
+  })
+}
+
+test "a chapter has its heading, and each sheet after the first starts a new page" {
+  [only] = documents_of(["Qty   100\n\u{c}End\n", "\n", "More"]) else panic("there's one")
+  expect only.contains("""
+    <h1>7. Sales</h1>
+    <p><small>Printed 2027-01-06 at 12:00 UTC by ann from vax</small></p>
+    <pre>Qty   100
+    </pre>
+    <pre class="new-page">End
+    </pre>
+    <pre class="new-page">More
+    </pre>
+    </body>
+    """)
+}
+
+expect documents_of(["\u{c}\n"])[0].contains("<p>This job printed only blank paper.</p>\n</body>")
+
+test "nothing printed becomes markup, or a character that XML forbids" {
+  xhtml = documents_of(["</pre><script>]]>&\u{fffe}\n"], "</title>&amp;\u{ffff}")[0]
+  expect xhtml.contains("<title>7. &lt;/title&gt;&amp;amp;\u{fffd}</title>")
+  expect xhtml.contains("<h1>7. &lt;/title&gt;&amp;amp;\u{fffd}</h1>")
+  expect xhtml.contains("<pre>&lt;/pre&gt;&lt;script&gt;]]&gt;&amp;\u{fffd}\n</pre>")
+}
+
+test "a long chapter is divided between sheets, then lines, then characters" {
+  line = "{"x".repeat(99)}\n"
+  sheets = [line.repeat(2_000), line.repeat(2_000), line.repeat(4_000), "{"<é".repeat(100_000)}\n"]
+  blocks = documents_of([sheets.join("\u{c}")]).map(blocks_of)
+  expect blocks[0] == [sheets[0]] and blocks[1][0] == sheets[1]
+
+  all = blocks.flat_map(it => it)
+  expect all.join("") == sheets.join("")
+  expect all.all(block => not block.contains("x") or block.replace(line, "").is_empty())
+}
+
+// The most text that a document can hold.
+fn room() -> Int { 262_144 - document("7. Sales", "<pre></pre>\n").size }
+
+test "a sheet or a line is divided only if it's too large alone, to the byte" {
+  (lead, extra) = (each("", "before\n\u{c}"), each(0, 1))
+  line = "{"x".repeat(room() + extra - 1)}\n"
+  (text, rest) = each((copy line, ""), ("a\n{line[2..]}", ""), (copy line, "after\n"))
+  blocks = documents_of(["{lead}{text}{rest}"]).flat_map(blocks_of)
+  expect blocks.has(text) == (extra == 0)
+  expect blocks.join("") == "{lead}{text}{rest}".replace("\u{c}", "")
+}
+
+test "a document that's nearly full only takes a sheet that fits" {
+  sheets = ["{"x".repeat(room() - each(90..130))}\n", "next\n"]
+  expect documents_of([sheets.join("\u{c}")]).flat_map(blocks_of) == sheets
+}
+
+table Filler | text: Str {
+  letter     | "x"
+  quote      | "\""
+  euro       | "€"
+  short_line | "a <line\n"
+  new_sheet  | "z\u{c}"
+}
+
+type Thousands = Int where 0 <= it <= 50
+type Runs = List<(Filler, Thousands)> where it.size <= 4
+
+test "read in order, the documents have all of the text, and no sheets are run together" (
+  runs: Runs,
+) {
+  set_time_limit(120s)
+  file =
+    runs.map(((filler, count)) => filler.text.repeat(count * 1_000 / filler.text.size)).join("")
+  blocks = documents_of([file]).flat_map(blocks_of)
+  var at = 0
+  for sheet in typeset(file, :plain).split(form_feed) {
+    var text = ""
+    while text.size < sheet.size {
+      text.add(blocks[at])
+      at += 1
+    }
+
+    expect text == sheet
+  }
+
+  expect at == blocks.size
+}
