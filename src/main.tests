@@ -1,8 +1,9 @@
 // These tests run the real main on a simulated network, disk and clock.
 import server/scenarios {
   checkpoint, close, count_writes_containing, power_loss, send_sigterm, set_disk_fault, start,
-  write_bytes, read_file, remove_file, wait, write_bytes_until,
+  write_bytes, read_file, read_file_bytes, remove_file, wait, write_bytes_until, write_file,
 }
+import ./reader { Opened, open_volume }
 
 with scenarios
 
@@ -352,6 +353,7 @@ test "whatever fails, a job is a whole chapter or none, and an acknowledged one 
       result
     })
 
+    expect volume_ranges().size == 1  // Whichever copy it is, it opens.
     wait(1m)  // A page that couldn't be written is tried again in this time.
     book = read_book()
     if book.size == 1 {
@@ -360,7 +362,7 @@ test "whatever fails, a job is a whole chapter or none, and an acknowledged one 
       expect book == [("a", "one"), ("b", "two")]
     }
 
-    expect chapter_count() == book.size
+    expect chapter_count() == book.size and volume_ranges() == [(1, book.size)]
     expect page("lp/chapter-0001.html").contains("Next") == (book.size == 2)
 
     // What was recovered is a sound base for later chapters.
@@ -368,6 +370,7 @@ test "whatever fails, a job is a whole chapter or none, and an acknowledged one 
     power_loss()
     start([])
     expect read_book() == book + [("c", "three")]
+    expect read_volumes()[0].sheets() == book.map(it => "{it.1}\n") + ["three\n"]
   })
 }
 
@@ -469,6 +472,107 @@ test "in a new, an old or a deleted book, a power failure neither breaks a link 
   })
 }
 
+// ## Volumes
+
+fn volume_path(number: Int, folder: Str = "lp") -> Text {
+  "data/books/{folder}/volume-{number.zero_pad(4)}.epub"
+}
+
+// Opens each of a book's volumes.
+fn read_volumes(folder: Str = "lp") -> List<Opened> {
+  var opened = List<Opened>()
+  while read_file_bytes(volume_path(opened.size + 1, folder)) is some(bytes) {
+    opened.push(open_volume(bytes))
+  }
+
+  opened
+}
+
+// Returns the numbers of each volume's first and last chapters, once they're seen to have no gap.
+fn volume_ranges(folder: Str = "lp") -> List<(Int, Int)> {
+  read_volumes(folder).map(volume => {
+    numbers = volume.entries.filter_map(entry => entry.cut('.').0.to_int())
+    expect numbers == List.filled_by(volume.entries.size, i => numbers[0] + i)
+    (numbers[0], numbers[numbers.size - 1])
+  })
+}
+
+test "a book is a volume too, with the headings and the text that its pages have" {
+  with_server(() => {
+    expect print("Sales", "Qty   100\n\u{c}End\n", "reports") and print(" ", "\u{c}\n", "reports")
+    expect read_book("reports").size == 2
+
+    [volume] = read_volumes("reports") else panic("there's one volume")
+    byline = between(page("reports/chapter-0001.html"), "<small>", "</small>")
+    date = between(byline, "Printed ", " ")
+    expect volume.title == "reports, volume 1"
+    expect volume.entries == ["1. Sales, {date}", "2. Untitled, {date}"]
+    expect volume.sheets() == ["Qty   100\n", "End\n"] and volume.documents[0].contains(byline)
+    expect volume.documents[1].contains("This job printed only blank paper.")
+  })
+}
+
+test "the 101st chapter begins a volume, and the first isn't written again" {
+  set_time_limit(120s)
+  with_server(() => {
+    print_many(100)
+    wait(1m)
+    expect read_book().size == 100 and volume_ranges() == [(1, 100)]
+    first_writes = count_writes_containing("lp, volume 1")
+
+    expect print("Sales", "text") and read_book().size == 101
+    earlier = read_volumes()
+    expect earlier[1].entries.map(it => it.cut(',').0) == ["101. Sales"]
+
+    expect print("Stock", "text") and read_book().size == 102
+    expect volume_ranges() == [(1, 100), (101, 102)]
+    expect read_volumes()[1].id == earlier[1].id and earlier[1].id != earlier[0].id
+    expect count_writes_containing("lp, volume 1") == first_writes
+  })
+}
+
+test "a volume that's deleted or cut short comes back with the same bytes" {
+  set_time_limit(120s)
+  kept_size = each(none, some(0), some(1_000))
+  with_server(() => {
+    print_many(101)
+    wait(1m)
+    expect read_book().size == 101
+    bytes = read_file_bytes(volume_path(1)) else panic("there's a volume")
+    match kept_size {
+      none => remove_file(volume_path(1))
+      some(size) => write_file(volume_path(1), bytes[..size])
+    }
+
+    expect print("next", "text") and read_book().size == 102
+    expect read_file_bytes(volume_path(1)) == some(bytes) and volume_ranges()[1] == (101, 102)
+  })
+}
+
+test "an aborted job changes no volume" {
+  with_server(() => {
+    expect print("a", "one") and read_book().size == 1
+    writes = count_writes_containing("lp, volume")
+    begin("vax")
+    send_file("vax", control_file("Jaborted\nfdfA\nfdfB\n"))
+    send_file("vax", data_file("dfA", "aborted text"))
+    expect send("vax", abort) == accepted
+    wait(1m)
+    expect count_writes_containing("lp, volume") == writes and volume_ranges() == [(1, 1)]
+  })
+}
+
+test "a sender doesn't wait for a volume, whose earlier copy stays whole meanwhile" {
+  with_server(() => {
+    expect print("a", "one") and read_book().size == 1
+    set_disk_fault(:slow(1s))
+    expect print("b", "two") and print("c", "three") and volume_ranges() == [(1, 1)]
+
+    wait(1m)
+    expect read_book().size == 3 and volume_ranges() == [(1, 3)]
+  })
+}
+
 // ## The server against a plain model
 
 // One queue's name begins the other's, and with two file names, jobs often overlap.
@@ -547,6 +651,8 @@ fn check_against_model(steps: [(Sender, Step)]) {
     for queue in ["lp", "lp2"] {
       book = chapters.filter(it => it.0 == queue).map(it => it.1)
       expect read_book(queue) == book and chapter_count(queue) == book.size
+      expect read_volumes(queue).flat_map(it => it.sheets()).join("")
+        == book.map(it => "{it.1}\n").join("")
     }
   })
 }

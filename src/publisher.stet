@@ -10,10 +10,12 @@ import server/jobs
 import server/rules
 import server/saved_state { Tx }
 import server/store
+import ./epub
 import ./pages
 import ./protocol { QueueName }
-import ./state { State, database }
+import ./state { Heading, State, database }
 import ./typeset { typeset }
+import ./volumes { Volume }
 
 data Update { queue: QueueName }
 Update is Json { is_saved = true }
@@ -52,14 +54,16 @@ pub fn run(books: Path) {
 
 // Text that's put into a Path stays within one name, so these can't lead out of their folders.
 fn book_folder(books: Path, queue: QueueName) -> Path { "{books}/{pages.folder_name(queue)}" }
-fn page_path(folder: Path, file: Str) -> Path { "{folder}/{file}" }
+fn file_path(folder: Path, file: Str) -> Path { "{folder}/{file}" }
 
-// Returns the number of chapters that the folder now has.
-fn publish(books: Path, queue: QueueName) -> Size {
-  // Nothing is made but this book's folder, and pages in it.
+// What a book's folder has, once it's been brought up to date.
+data Published { chapter_count: Size, volumes: List<Volume> }
+
+fn publish(books: Path, queue: QueueName) -> Published {
+  // Nothing is made but this book's folder, and files in it.
   claim before io.make_folders(made) { made == book_folder(books, queue) }
-  claim before save_page(into, _, _) { into == book_folder(books, queue) }
-  claim never uses files except [files.read, io.make_folders, save_page, saved_state.Store]
+  claim before save_file(into, _, _) { into == book_folder(books, queue) }
+  claim never uses files except [files.read, io.make_folders, save_file, saved_state.Store]
 
   book = database.state().book(queue)
   folder = book_folder(books, queue)
@@ -88,8 +92,46 @@ fn publish(books: Path, queue: QueueName) -> Size {
     save_chapter(folder, queue, number, links)
   }
 
+  divided = divide_into_volumes(queue, book.chapter_count)
+  for volume in divided {
+    if not is_written(folder, volume) { save_volume(folder, queue, volume) }
+  }
+
   save_contents(folder, queue, book.chapter_count)
-  book.chapter_count
+  Published { chapter_count: book.chapter_count, volumes: divided }
+}
+
+// That only depends on the chapters' sizes, so a try that's begun again divides them the same way.
+fn divide_into_volumes(queue: QueueName, chapter_count: Size) -> List<Volume> {
+  var divided = database.state().volumes_of(queue)
+  for number in volumes.chapter_count(divided) + 1..=chapter_count {
+    text_size = store.read_state(database.state(), state => state.text_size(queue, number))
+    volumes.place_next(edit divided, text_size)
+  }
+
+  divided
+}
+
+// This asks the file and not the store, which knows nothing of what a try that failed has written.
+fn is_written(folder: Path, volume: Volume) -> Bool {
+  path = file_path(folder, volume.file())
+  if not io.exists(path) { return false }
+
+  file = io.open(path)
+  ending = epub.ending(volume)
+  start = Size.of(file.size() - ending.size) else return false
+  file.read_exact(start, ending.size) is some(bytes) and bytes == ending.bytes
+}
+
+fn save_volume(folder: Path, queue: QueueName, volume: Volume) {
+  var headings = List<Heading>()
+  for number in volume.first..=volume.last {
+    headings.push(database.state().heading(queue, number))
+  }
+
+  save_file(folder, volume.file(), add => {
+    epub.write(queue, volume, headings, number => typeset_chapter(queue, number), add)
+  })
 }
 
 fn save_contents(folder: Path, queue: QueueName, chapter_count: Size) {
@@ -112,22 +154,28 @@ fn typeset_chapter(queue: QueueName, number: Int) -> List<Frozen<Text>> {
 }
 
 fn save_page(folder: Path, file: Str, lay_out: fn(fn(Html) fails io.Error) fails io.Error) {
-  claim before io.save_with(path, _, _) { path == page_path(folder, file) }
-  claim never uses files except [io.save_with]
+  save_file(folder, file, add => lay_out(piece => add(piece.text())))
+}
 
-  io.save_with(page_path(folder, file), add => {
+// The earlier copy stays until this one is whole. Senders are served between its pieces.
+fn save_file<E>(folder: Path, file: Str, lay_out: fn(fn([u8]) fails io.Error) fails E | io.Error) {
+  claim before io.save_with(path, _, _) { path == file_path(folder, file) }
+  claim never uses files except [files.read, io.save_with]
+
+  io.save_with(file_path(folder, file), add => {
     lay_out(piece => {
-      add(piece.text())
-      if not tasks.yield_now() { fail io.error(page_path(folder, file), :canceled) }
+      add(piece)
+      if not tasks.yield_now() { fail io.error(file_path(folder, file), :canceled) }
     })
   })
 }
 
-fn finish(edit state: State, edit tx: Tx, update: Update, published_count: Size) {
-  state.mark_published(update.queue, published_count)
+fn finish(edit state: State, edit tx: Tx, update: Update, published: Published) {
+  state.mark_published(update.queue, published.chapter_count)
+  for volume in published.volumes { state.record_volume(update.queue, volume) }
 
   // More chapters may have arrived while the pages were being written.
-  if state.book(update.queue).chapter_count > published_count {
+  if state.book(update.queue).chapter_count > published.chapter_count {
     Updates {}.add(edit tx, update.queue, update)
   }
 }

@@ -2,7 +2,13 @@
 import ./unzip { unzip }
 
 // Text is left escaped. `entries` are its table of contents, and `documents` are in reading order.
-pub data Opened { title: Text, id: Text, modified: Text, entries: List<Text>, documents: List<Text> }
+pub data Opened {
+  title: Text,
+  id: Text,
+  modified: Text,
+  entries: List<Text>,
+  documents: List<Text>,
+}
 
 fn all_between(text: Str, start: Str, end: Str) -> List<Text> {
   text.split_text(start)[1..].map(rest => copy rest.cut_text(end).0)

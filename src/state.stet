@@ -3,6 +3,7 @@ import server/saved_state
 import server/store
 import ./protocol { QueueName }
 import ./spool { Document, Job }
+import ./volumes { Volume }
 
 const max_books = 1_000
 const max_chapters = 100_000  // in all of the books together
@@ -23,6 +24,9 @@ pub type State {
   books: store.Table<QueueName, Book> = store.Table(max_rows: max_books),
   headings: store.Table<ChapterKey, Heading> = store.Table(max_rows: max_chapters),
   bodies: store.Table<ChapterKey, Body, store.OnDisk> = store.Table(),
+
+  // The volumes that have been published, by their numbers. The newest chapters may be in none yet.
+  volumes: store.Table<(QueueName, Int), Volume> = store.Table(),
 }
 
 pub State is store.Tables
@@ -107,6 +111,7 @@ pub spec fn State.adds_chapter_to(
     and @books.differs_only_at(earlier.books, queue)
     and @headings.differs_only_at(earlier.headings, (queue, book.chapter_count))
     and @bodies.differs_only_at(earlier.bodies, (queue, book.chapter_count))
+    and identical(@volumes, earlier.volumes)
 }
 
 pub fn State.add_chapter(edit self, queue: QueueName, job: Job, now: Moment) {
@@ -133,6 +138,21 @@ pub fn State.heading(self, queue: QueueName, number: Int) -> Heading {
 pub fn State.documents(self, queue: QueueName, number: Int) -> List<Document> {
   body = @bodies.get((queue, number)) else panic("the book has this chapter")
   body.documents
+}
+
+// A file that was named several times was only saved once, so it counts once.
+pub fn State.text_size(self, queue: QueueName, number: Int) -> Size {
+  @bodies.read((queue, number), body => body.documents.sum(it => it.contents.size))
+    else panic("the book has this chapter")
+}
+
+pub fn State.volumes_of(self, queue: QueueName) -> List<Volume> {
+  @volumes.all().under(queue).values()
+}
+
+pub fn State.record_volume(edit self, queue: QueueName, volume: Volume) {
+  key = (queue, volume.number)
+  if @volumes.get(key) != some(volume) { @volumes.put(key, volume) }
 }
 
 pub fn State.mark_published(edit self, queue: QueueName, published_count: Size) {
