@@ -416,18 +416,27 @@ fn broken_links(max_count: Size) -> List<(Text, Text)> {
   var broken = List<(Text, Text)>()
   for file in page_files(max_count) {
     for link in links_of(file) else continue {
-      if links_of(link) is none { broken.push((file, link)) }
+      if read_file_bytes("data/books/lp/{link}") is none { broken.push((file, link)) }
     }
   }
 
   broken
 }
 
-// Runs `scene`, and checks the links between every two pages that are written meanwhile.
+// The contents are read first, since a volume may be ahead of them.
+fn are_listed_in_volumes() -> Bool {
+  listed = read_file("data/books/lp/index.html")?.count("<li>") else 0
+  listed <= (volume_ranges().last()?.1 else 0)
+}
+
+// Runs `scene`, and checks the links and the volumes between every two files that are written
+// meanwhile.
 fn watch_links(max_count: Size, scene: concurrent fn()) {
   set_disk_fault(:slow(100ms))  // Each page has to be synced, so it takes longer than that.
   tasks.cancel_when(scene, () => {
-    while tasks.sleep(50ms) is :woke { expect broken_links(max_count) == [] }
+    while tasks.sleep(50ms) is :woke {
+      expect broken_links(max_count) == [] and are_listed_in_volumes()
+    }
   })
 }
 
@@ -447,13 +456,14 @@ test "while jobs arrive, no page links to one that isn't there yet" {
 test "in a new, an old or a deleted book, a power failure neither breaks a link nor loses one" {
   set_time_limit(120s)
   (old_count, is_deleted) = each((0, false), (1, false), (3, true))
-  until_failure = 200ms * each(0..12)
+  until_failure = 200ms * each(0..14)
   files = page_files(4)
   with_server(() => {
     print_many(old_count)
     wait(1s)
     if is_deleted {
       for file in page_files(old_count) { remove_file("data/books/lp/{file}") }
+      remove_file(volume_path(1))
     }
 
     watch_links(4, () => {
@@ -464,7 +474,7 @@ test "in a new, an old or a deleted book, a power failure neither breaks a link 
       wait(10s)
     })
 
-    expect read_book() == List.filled(4, ("report", "text"))
+    expect read_book() == List.filled(4, ("report", "text")) and volume_ranges() == [(1, 4)]
     for number in 1..=4 {
       neighbors = [0, number - 1, number + 1].filter(i => i <= 4).map(i => copy files[i])
       expect links_of(files[number]) == some(Set.of(neighbors))
@@ -509,6 +519,7 @@ test "a book is a volume too, with the headings and the text that its pages have
     expect volume.entries == ["1. Sales, {date}", "2. Untitled, {date}"]
     expect volume.sheets() == ["Qty   100\n", "End\n"] and volume.documents[0].contains(byline)
     expect volume.documents[1].contains("This job printed only blank paper.")
+    expect page("reports/index.html").contains("'./volume-0001.epub'>Volume 1: chapters 1–2</a>")
   })
 }
 
@@ -523,9 +534,11 @@ test "the 101st chapter begins a volume, and the first isn't written again" {
     expect print("Sales", "text") and read_book().size == 101
     earlier = read_volumes()
     expect earlier[1].entries.map(it => it.cut(',').0) == ["101. Sales"]
+    expect page("lp/index.html").contains(">Volume 2: chapter 101<")
 
     expect print("Stock", "text") and read_book().size == 102
     expect volume_ranges() == [(1, 100), (101, 102)]
+    expect page("lp/index.html").contains(">Volume 2: chapters 101–102<")
     expect read_volumes()[1].id == earlier[1].id and earlier[1].id != earlier[0].id
     expect count_writes_containing("lp, volume 1") == first_writes
   })

@@ -7,6 +7,7 @@ import time
 import ./protocol { QueueName }
 import ./state { Heading }
 import ./typeset { form_feed }
+import ./volumes { Volume }
 
 const style: Html = embed "style.html"
 
@@ -54,12 +55,18 @@ pub fn folder_name(queue: QueueName) -> Text {
 
 pub fn contents<E>(
   queue: QueueName,
+  volumes: [Volume],
   chapter_count: Int,
   heading_of: fn(Int) -> Heading,
   add: fn(Html) fails E,
 ) fails E {
   add(head(queue))
-  add("<h1>{queue}</h1>\n<small>{chapter_count.with_noun("chapter", "chapters")}</small>\n<ol>\n")
+  add("<h1>{queue}</h1>\n<small>{chapter_count.with_noun("chapter", "chapters")}</small>\n")
+  for volume in volumes {
+    add("<p><a href='./{volume.file()}'>Volume {volume.number}: {volume.chapter_range()}</a></p>\n")
+  }
+
+  add("<ol>\n")
   for number in 1..=chapter_count {
     heading = heading_of(number)
     add(

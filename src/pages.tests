@@ -7,9 +7,15 @@ fn heading(title: Str, owner: Str = "", host: Str = "") -> Heading {
   Heading { title, owner, host, received: noon }
 }
 
-fn contents_of(queue: QueueName, headings: [Heading]) -> Text {
+fn contents_of(queue: QueueName, headings: [Heading], volumes: [Volume] = []) -> Text {
   var html = ""
-  contents(queue, headings.size, number => headings[number - 1], piece => html.add(piece.text()))
+  contents(
+    queue,
+    volumes,
+    headings.size,
+    number => headings[number - 1],
+    piece => html.add(piece.text()),
+  )
   html
 }
 
@@ -31,6 +37,18 @@ test "the contents link to each chapter, and say who printed it" {
     <li><a href='./chapter-0001.html'>Sales</a> <small>Printed 2027-01-06 at 12:00 UTC by ann from vax</small></li>
     <li><a href='./chapter-0002.html'>Stock</a> <small>Printed 2027-01-06 at 12:00 UTC</small></li>
     </ol>
+    """)
+}
+
+test "the contents link to each volume, above the chapters" {
+  volumes = [
+    Volume { number: 1, first: 1, last: 100, text_size: 500 },
+    Volume { number: 2, first: 101, last: 101, text_size: 5 },
+  ]
+  expect contents_of("lp", List.filled(101, heading("Sales")), volumes).contains("""
+    <p><a href='./volume-0001.epub'>Volume 1: chapters 1–100</a></p>
+    <p><a href='./volume-0002.epub'>Volume 2: chapter 101</a></p>
+    <ol>
     """)
 }
 

@@ -80,7 +80,7 @@ fn publish(books: Path, queue: QueueName) -> Published {
 
   // No page links to one that isn't there yet. Going backward, with the contents last, sees to the
   // links that lead on. A link that leads back needs a draft there, which links to no chapter.
-  if not present.has(pages.contents_file) { save_contents(folder, queue, 0) }
+  if not present.has(pages.contents_file) { save_contents(folder, queue, [], 0) }
   for number in reverse 1..=book.chapter_count {
     // The chapter that used to be the last one is written again, since it needs a link to the next.
     if number < book.published_count and present.has(pages.chapter_file(number)) { continue }
@@ -92,12 +92,13 @@ fn publish(books: Path, queue: QueueName) -> Published {
     save_chapter(folder, queue, number, links)
   }
 
+  // These come before the contents too, so a chapter that's listed there is in its volume.
   divided = divide_into_volumes(queue, book.chapter_count)
   for volume in divided {
     if not is_written(folder, volume) { save_volume(folder, queue, volume) }
   }
 
-  save_contents(folder, queue, book.chapter_count)
+  save_contents(folder, queue, divided, book.chapter_count)
   Published { chapter_count: book.chapter_count, volumes: divided }
 }
 
@@ -134,9 +135,15 @@ fn save_volume(folder: Path, queue: QueueName, volume: Volume) {
   })
 }
 
-fn save_contents(folder: Path, queue: QueueName, chapter_count: Size) {
+fn save_contents(folder: Path, queue: QueueName, divided: [Volume], chapter_count: Size) {
   save_page(folder, pages.contents_file, add => {
-    pages.contents(queue, chapter_count, number => database.state().heading(queue, number), add)
+    pages.contents(
+      queue,
+      divided,
+      chapter_count,
+      number => database.state().heading(queue, number),
+      add,
+    )
   })
 }
 
