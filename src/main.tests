@@ -1,9 +1,13 @@
 // These tests run the real main on a simulated network, disk and clock.
 import server/scenarios {
-  checkpoint, close, count_writes_containing, power_loss, send_sigterm, set_disk_fault, start,
-  write_bytes, read_file, read_file_bytes, remove_file, wait, write_bytes_until, write_file,
+  checkpoint, close, count_writes_containing, kill, power_loss, send_sigterm, set_disk_fault, start,
+  write_bytes, read_file, read_file_bytes, remove_file, run_command, wait, write_bytes_until,
+  write_file,
 }
+import server/rules
+import ./control { Control }
 import ./reader { Opened, open_volume }
+import ./spool { Document, Job }
 
 with scenarios
 
@@ -583,6 +587,82 @@ test "a sender doesn't wait for a volume, whose earlier copy stays whole meanwhi
 
     wait(1m)
     expect read_book().size == 3 and volume_ranges() == [(1, 3)]
+  })
+}
+
+// Saves a book as the server did before there were volumes. Its name is the number of chapters.
+fn old_server(name: Str) -> u8 {
+  count = Size(name.to_int() else panic("it's a number"))
+  saved = Job {
+    control: Control { title: "old", owner: "", host: "", prints: [] },
+    documents: [Document { format: :plain, contents: copy "text".bytes }],
+  }
+
+  {
+    with saved_state.Store = saved_state_disk.open_in(database, "data") {
+      database.change(rules.no_caller(), (state, tx) => {
+        for _ in 0..count { state.add_chapter("lp", saved, tx.now) }
+        state.mark_published("lp", count)
+      })
+    }
+  } catch _ {
+    return 1
+  }
+
+  0
+}
+
+fn with_old_book(chapter_count: Size, scenario: fn()) {
+  settings: List<Str> = ["--listen", "127.0.0.1:8090", "--data", "data"]
+  scenarios.run(main, autostart: false, settings: settings, other_programs: old_server, () => {
+    expect run_command("", program: "{chapter_count}").exit_code == 0
+    scenario()
+  })
+}
+
+test "an older book gets its volumes and links at the next start, and only then" {
+  set_time_limit(120s)
+  with_old_book(150, () => {
+    start([])
+    wait(1m)
+    expect volume_ranges() == [(1, 100), (101, 150)]
+    expect page("lp/index.html").contains(">Volume 1: chapters 1–100<")
+    expect page("lp/index.html").contains(">Volume 2: chapters 101–150<")
+
+    written = (count_writes_containing("lp, volume"), count_writes_containing("<!doctype"))
+    send_sigterm()
+    start([])
+    wait(1m)
+    expect (count_writes_containing("lp, volume"), count_writes_containing("<!doctype")) == written
+  })
+}
+
+test "whatever fails as the server starts, an older book gets its volume" {
+  set_time_limit(120s)
+  with_old_book(1, () => {
+    simulate(() => {
+      start([])
+      wait(1s)
+    })
+
+    wait(1m)
+    expect read_book().size == 1 and volume_ranges() == [(1, 1)]
+  })
+}
+
+test "a volume that was written just before a kill isn't written again" {
+  with_server(() => {
+    expect print("a", "one") and read_book().size == 1
+    set_disk_fault(:slow(100ms))
+    expect print("b", "two")
+    while volume_ranges() != [(1, 2)] { wait(10ms) }
+
+    writes = count_writes_containing("lp, volume")
+    kill()
+    expect page("lp/index.html").count("<li>") == 1
+    start([])
+    wait(1m)
+    expect read_book().size == 2 and count_writes_containing("lp, volume") == writes
   })
 }
 

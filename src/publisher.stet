@@ -43,6 +43,26 @@ pub fn schedule(edit tx: Tx, queue: QueueName) {
 
 // This goes on until the server stops.
 pub fn run(books: Path) {
+  _ = tasks.all(schedule_older_books, () => run_updates(books))
+}
+
+// A book from before there were volumes has no update waiting, and may never get another chapter.
+fn schedule_older_books() {
+  queues = database.state().books_lacking_volumes()
+  if queues.is_empty() { return }
+  loop {
+    database.change(rules.no_caller(), (_, tx) => {
+      for queue in queues { schedule(edit tx, queue) }
+    }) catch e {
+      Log.line("can't start on the books' volumes yet: {e}")
+      if tasks.sleep(5s) is :woke { continue }
+    }
+
+    return
+  }
+}
+
+fn run_updates(books: Path) {
   Updates {}.run(
     database,
     :exact,

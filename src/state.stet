@@ -150,6 +150,13 @@ pub fn State.volumes_of(self, queue: QueueName) -> List<Volume> {
   @volumes.all().under(queue).values()
 }
 
+// Returns the books that have a chapter which is in no volume yet.
+pub fn State.books_lacking_volumes(self) -> List<QueueName> {
+  @books.all().keys().filter(queue => {
+    volumes.chapter_count(@volumes_of(queue)) < @book(queue).chapter_count
+  })
+}
+
 pub fn State.record_volume(edit self, queue: QueueName, volume: Volume) {
   key = (queue, volume.number)
   if @volumes.get(key) != some(volume) { @volumes.put(key, volume) }
