@@ -1,0 +1,157 @@
+#!/usr/bin/env python3
+"""Reads the built server's volumes with a ZIP reader and an XML parser that aren't our own."""
+import html
+import os
+import re
+import socket
+import subprocess
+import threading
+import time
+import zipfile
+from pathlib import Path
+from xml.etree import ElementTree
+
+PORT = int(os.environ["PORT"])
+BOOKS = Path("data/books")
+MIB = 1 << 20
+
+
+def start_server():
+    command = [os.environ["PROGRAM"], "--listen", f"127.0.0.1:{PORT}", "--data", "data"]
+    server = subprocess.Popen(command, stdout=subprocess.PIPE)
+    assert server.stdout.readline()
+    return server
+
+
+def send(queue, files, last=b""):
+    """Sends each file, which is a subcommand's byte, a name and its contents, and then `last`."""
+    messages = [b"\2" + queue + b"\n"]
+    for code, name, contents in files:
+        messages += [b"%c%d %s\n" % (code, len(contents), name), contents + b"\0"]
+    with socket.create_connection(("127.0.0.1", PORT), timeout=60) as connection:
+        for message in filter(None, messages + [last]):
+            connection.sendall(message)
+            assert connection.recv(1) == b"\0"
+
+
+def print_job(queue, text, title=b"report", copies=1):
+    send(queue, [(2, b"cfA", b"J" + title + b"\n" + b"fdfA\n" * copies), (3, b"dfA", text)])
+
+
+def open_volume(path):
+    """Returns a volume's title, its entries, and each document's preformatted blocks."""
+    with zipfile.ZipFile(path) as archive:
+        first = archive.infolist()[0]
+        assert (first.filename, first.compress_type, first.extra) == ("mimetype", 0, b"")
+        assert archive.read(first) == b"application/epub+zip"
+        assert all(file.file_size <= 262_144 for file in archive.infolist())
+
+        def parse(name):
+            root = ElementTree.fromstring(archive.read(name))
+            assert root.find(".//{*}script") is None
+            return root
+
+        package = parse(parse("META-INF/container.xml").find(".//{*}rootfile").get("full-path"))
+        files = {it.get("id"): "EPUB/" + it.get("href") for it in package.findall(".//{*}item")}
+        entries = [it.text for it in parse(files["nav"]).findall(".//{*}a")]
+        assert entries == [it.text for it in parse(files["ncx"]).findall(".//{*}navLabel/{*}text")]
+        documents = [
+            [pre.text for pre in parse(files[it.get("idref")]).findall(".//{*}pre")]
+            for it in package.findall(".//{*}itemref")
+        ]
+        return package.find(".//{*}title").text, entries, documents
+
+
+def read_book(folder, chapter_count):
+    """Waits for the contents to list this many chapters, and opens each volume."""
+    contents = BOOKS / folder / "index.html"
+    deadline = time.monotonic() + 180
+    while not contents.exists() or contents.read_bytes().count(b"<li>") != chapter_count:
+        assert time.monotonic() < deadline, "the book wasn't published"
+        time.sleep(0.05)
+    return [open_volume(path) for path in sorted(contents.parent.glob("*.epub"))]
+
+
+def numbers_in(book):
+    return [[int(entry.split(".")[0]) for entry in entries] for _, entries, _ in book]
+
+
+def check_sizes():
+    half = (b"x" * 127 + b"\n") * (8 * MIB // 128)
+    print_job(b"even", half, copies=2)
+    for queue, texts in [(b"even", [half, b"x\n"]), (b"over", [half, half + b"x", b"x\n"])]:
+        for text in texts:
+            print_job(queue, text)
+    assert numbers_in(read_book("even", 3)) == [[1, 2], [3]]
+    assert numbers_in(read_book("over", 3)) == [[1], [2, 3]]
+
+
+def check_markup():
+    print_job(b"SYS$<b>", b"</pre><script>]]>&\xef\xbf\xbe\n", b"</title>&amp;\xef\xbf\xbf")
+    print_job(b"SYS$<b>", bytes(range(256)), bytes(range(11, 256)))
+    [(title, entries, documents)] = read_book("sys~24~3cb~3e", 2)
+    assert title == "sys$<b>, volume 1" and entries[0].startswith("1. </title>&amp;\ufffd, ")
+    assert documents[0] == ["</pre><script>]]>&\ufffd\n"]
+
+
+def check_long_chapter():
+    line = "x" * 99 + "\n"
+    print_job(b"long", "\f".join([line * 2000, line * 2000, line * 4000, "<é" * 100_000]).encode())
+    [(_, entries, documents)] = read_book("long", 1)
+    page = (BOOKS / "long/chapter-0001.html").read_text(encoding="utf-8")
+    sheets = re.findall("<pre>(.*?)</pre>", page, re.DOTALL)
+    assert len(entries) == 1
+    assert "".join(sum(documents, [])) == html.unescape("".join(sheets))
+
+
+def check_most_documents():
+    """A sheet for each quotation mark makes the largest volume, and the longest list of parts."""
+    print_job(b"most", b'"\f' * (8 * MIB))
+    [(_, _, documents)] = read_book("most", 1)
+    assert sum(blocks.count('"\n') for blocks in documents) == 8 * MIB
+
+
+def check_kill(server):
+    folder = BOOKS / "busy"
+    print_job(b"busy", b"1\n")
+    read_book("busy", 1)
+    before = (folder / "volume-0001.epub").stat().st_mtime_ns
+    send(b"busy", [(2, b"cfA", b"fdfA\nfdfB\n"), (3, b"dfA", b"aborted\n")], last=b"\1\n")
+    time.sleep(0.5)
+    assert (folder / "volume-0001.epub").stat().st_mtime_ns == before
+
+    def print_the_rest():
+        for number in range(2, 352):
+            print_job(b"busy", b"%d\n" % number)
+            if number == 201:
+                server[0].kill()
+                server[0].wait()
+                server[0] = start_server()
+
+    sender = threading.Thread(target=print_the_rest, daemon=True)
+    sender.start()
+    deadline = time.monotonic() + 180
+    listed = 0
+    while listed < 351:
+        assert time.monotonic() < deadline, "the book wasn't published"
+        contents = (folder / "index.html").read_text(encoding="utf-8")
+        listed = contents.count("<li>")
+        assert all((folder / link).exists() for link in re.findall("href='(.*?)'", contents))
+        book = [open_volume(path) for path in sorted(folder.glob("*.epub"))]
+        assert numbers_in(book)[-1][-1] >= listed
+
+    sender.join()
+    assert [(it[0], it[-1]) for it in numbers_in(book)] == [(1, 100), (101, 200), (201, 300), (301, 351)]
+    assert [it for _, _, documents in book for it in documents] == [[f"{n}\n"] for n in range(1, 352)]
+
+
+server = [start_server()]  # check_kill replaces it.
+try:
+    check_markup()
+    check_long_chapter()
+    check_sizes()
+    check_kill(server)
+    check_most_documents()
+finally:
+    server[0].kill()
+    server[0].wait()
