@@ -2,7 +2,7 @@
 
 A line printer daemon (RFC 1179) for an old system that can only print. Each print queue is a book,
 and each text job becomes its next chapter. A book is a folder of linked HTML pages with a table of
-contents, which any browser can open.
+contents, which any browser can open, and EPUB volumes of the same chapters for an e-reader.
 
 ## Running it
 Build it with `stet release`, and start it:
@@ -18,7 +18,7 @@ Point the old system's remote printer at it, with any queue name. To try it with
     head -c 5 <&3 | od -An -tx1   # five zeros: everything was accepted
 
 Then open `data/books/reports/index.html`. The rest of `data` holds the jobs as they were sent, and
-the pages are made from those. Only the server's own user can read any of it.
+the pages and volumes are made from those. Only the server's own user can read any of it.
 
 Most senders can only print to port 515, so for a real one use `--listen 0.0.0.0:515`, which takes
 the right to bind a low port. **The protocol has no sign-in or encryption,** so anyone who can reach
@@ -26,6 +26,27 @@ the port can add chapters. Keep it on a network that you trust.
 
 For jobs of 16 MiB, give it at least 512 MB of memory. Saving one takes about ten times its size,
 and the store can briefly need 500 MB to merge a few dozen of them.
+
+## Getting a book onto an e-reader
+A book's folder has `volume-0001.epub`, `volume-0002.epub` and so on, and its contents page links to
+each one. Plug in the reader, and copy them as the server's user, since nobody else can read them:
+
+    mkdir -p /media/reader/reports
+    cp -u data/books/reports/*.epub /media/reader/reports/
+
+Every book uses the same file names, so give each its own folder. A reader that can't open EPUB from
+a cable, such as a Kindle, needs its maker's way of sending one.
+
+It's safe to copy at any time, even as jobs arrive. Chapters fill the volumes in order, and one
+begins a new volume if the last has 100 chapters, or if it would take that past 16 MiB of text. That
+counts the data files as they were sent, each once. So only the last volume grows, and the earlier
+ones needn't be copied again. A newer copy has the same identifier, so the reader knows it.
+
+Each chapter and each sheet starts a new page, in fixed-width type. A line that's too wide for the
+screen wraps, so a wide report reads best with small type, or with the reader turned sideways.
+
+A deleted volume comes back with the book's next chapter. A book from before there were volumes gets
+them when the server next starts. After that, the earlier program won't start on the same data.
 
 ## The protocol
 | Command | What happens |
@@ -90,8 +111,8 @@ run of more than 64 KiB with no CR, line break or form feed is shown as it is, w
 
 ## What's proved, and what's tested
 The numbers are those of the rules in NOTES.md. The proofs take the word of Stet's libraries for the
-store, the connection and paths. They follow a job as far as its saved copy. That the pages show that
-copy is only tested.
+store, the connection and paths. They follow a job as far as its saved copy. That the pages and
+volumes show that copy is only tested.
 
 Proved:
 - **A chapter is whole (1).** A file is only taken once all of its bytes and its end mark have been
@@ -113,13 +134,18 @@ Proved:
 - **A chapter stays (5).** No saved chapter is changed or removed. A book's count never falls, and
   its saved chapters are exactly those from 1 to that count. Each save is also checked for this as
   it's made, in the rows that it changes.
-- **Pages stay in their folder (6).** Each queue has a folder name of its own, which is never empty
+- **Pages and volumes stay in their folder (6).** Each queue has a folder name of its own, which is never empty
   and has no slash or dot. While it serves, the server writes only to the store and to the folder of
   the book that it's publishing. Joining those names into a path is only tested.
+- **Placing a chapter in a volume loses none and moves none (9).** It goes at the end of the last
+  volume, or begins a new one just when the limits say so. The volumes' chapters stay numbered from
+  1 with no gap or overlap. Measuring a chapter, saving the division and writing the files are only
+  tested.
 
 Checked by the compiler:
-- Pages are built as `Html`, which escapes what's put into it, and package.stet forbids making `Html`
-  from unchecked text (6).
+- Pages, and a volume's XHTML, are built as `Html`, which escapes what's put into it, and package.stet
+  forbids making `Html` from unchecked text (6). A volume's package file and its EPUB 2 contents are
+  plain text, so it's only tested that the titles there are escaped.
 
 Only tested:
 - Reading command lines, and a control file's title, owner, host, formats and order of files.
@@ -129,8 +155,12 @@ Only tested:
   acknowledged job reaches the book despite a crash, a power failure or a full disk.
 - How text is read: every byte of Windows-1252, and generated line breaks (7), carriage controls and
   overstrikes.
-- That no page links to a missing one while jobs arrive, even if the power fails (8), and that
-  complete contents aren't written again.
+- That no page links to a missing page or volume while jobs arrive, even if the power fails (8), and
+  that complete contents aren't written again.
+- That each chapter reaches its volume whole (9), in older books too, and that a volume is complete
+  at every moment (10) and isn't written without need.
+- What's in a volume, and how a long chapter is divided. test/volumes.py reads volumes with Python's
+  ZIP and XML parsers. They haven't been tried in EPUBCheck or on a real e-reader.
 - That a job which the server has the memory to save is one that it has the memory to publish.
 - The limits on sizes, files, silence, senders, books and chapters.
 - That the log names no job or queue, and that other users can't read the files.
