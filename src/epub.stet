@@ -1,7 +1,7 @@
 // A volume as an EPUB 3 file. It's passed to `add` in pieces, and only one chapter's text is held
 // at a time. Nothing in it depends on when it's written.
-import hashes
 import markup
+import sha256
 import time
 import uuid
 import ./protocol { QueueName }
@@ -61,7 +61,7 @@ pub fn ending(volume: Volume) -> Text { "Chapters {volume.first} to {volume.last
 // The time tells apart the books of two servers that have a queue of the same name.
 fn identifier(queue: QueueName, number: Int, begun: Moment) -> uuid.Uuid {
   name = "{queue} {number} {begun.micros()}"
-  uuid.of_version(5, hashes.sha1(concat([id_namespace.bytes(), name])))
+  uuid.of_version(8, sha256.sha256(concat([id_namespace.bytes(), name])))
 }
 
 fn navigation(title: Str, entries: [Entry]) -> Text {
