@@ -1,5 +1,6 @@
 #!/usr/bin/env python3
 """Reads the built server's volumes with a ZIP reader and an XML parser that aren't our own."""
+import gc
 import html
 import os
 import re
@@ -14,6 +15,7 @@ from xml.etree import ElementTree
 PORT = int(os.environ["PORT"])
 BOOKS = Path("data/books")
 MIB = 1 << 20
+XHTML = "{http://www.w3.org/1999/xhtml}"
 
 
 def start_server():
@@ -48,7 +50,7 @@ def open_volume(path):
 
         def parse(name):
             root = ElementTree.fromstring(archive.read(name))
-            assert root.find(".//{*}script") is None
+            assert not list(root.iter(XHTML + "script"))
             return root
 
         package = parse(parse("META-INF/container.xml").find(".//{*}rootfile").get("full-path"))
@@ -56,7 +58,7 @@ def open_volume(path):
         entries = [it.text for it in parse(files["nav"]).findall(".//{*}a")]
         assert entries == [it.text for it in parse(files["ncx"]).findall(".//{*}navLabel/{*}text")]
         documents = [
-            [pre.text for pre in parse(files[it.get("idref")]).findall(".//{*}pre")]
+            [pre.text for pre in parse(files[it.get("idref")]).iter(XHTML + "pre")]
             for it in package.findall(".//{*}itemref")
         ]
         return package.find(".//{*}title").text, entries, documents
@@ -145,6 +147,7 @@ def check_kill(server):
     assert [it for _, _, documents in book for it in documents] == [[f"{n}\n"] for n in range(1, 352)]
 
 
+gc.disable()  # It would spend most of the run on the largest volume's millions of elements.
 server = [start_server()]  # check_kill replaces it.
 try:
     check_markup()
