@@ -12,7 +12,7 @@ None.
 5. Once the server has acknowledged my job, its chapter is in the book and stays as it is, even
    after a crash or a power failure.
 6. Nothing that's printed can run as markup in a page or a volume, or write a file outside its
-   book's folder.
+   book's folder. The front page belongs to no book, and nothing that's printed changes where it is.
 7. Text that the printer put on separate lines is never run together, unless it's overprinted as
    README.md says.
 8. Every link in a book leads to a page or a volume that's there, even while jobs are arriving.
@@ -20,6 +20,9 @@ None.
    another.
 10. Whenever I copy a volume, even as jobs arrive or after a power failure, it's a complete EPUB that
     opens.
+11. Once jobs stop arriving and the server has caught up, the front page lists every book once, with
+    its true count and last chapter, even after a crash or a full disk.
+12. The front page is as private as the books.
 
 ## Other rules
 - A queue's name is 1 to 64 printable ASCII characters with no spaces, and case is ignored. In its
@@ -41,6 +44,17 @@ None.
   they wait for any backlog of that book's pages and volumes, and a restart begins the pages again.
 - Until then, a new book's contents list no chapters, and nor do contents that were deleted. A page
   that's new, or is coming back, may briefly lack its Previous and Next links.
+- The front page is titled `Books`, and with no books it says "No books yet." An entry is the queue's
+  name, which links to its contents, over `2 chapters, last printed 2027-01-06 at 14:35 UTC: Stock`,
+  where the title links to that chapter. Each contents page has `All books` above its heading.
+- The book that was printed to last comes first, and exact ties go by name, in ASCII order. A
+  chapter's time is kept to the microsecond, or the millisecond if it's from before the front page.
+- A book's entry is brought up to date after its contents, so it waits for the same backlog, and
+  never links to a page that's still to be written. No sender waits for it.
+- A front page that was deleted comes back with the next chapter of any book, or at the next start.
+  It's only written if it would change.
+- At each start, a book whose contents lack `All books`, or were deleted, is brought up to date. Only
+  its contents, and any pages or volumes that it lacks, are written.
 - A page is made from its saved job each time that it's written, so an older chapter may then follow
   newer rules for reading text. Its saved job, title, owner and host don't change.
 - A volume is an EPUB 3 with EPUB 2's table of contents too. Its title is like `reports, volume 2`,
