@@ -1,7 +1,7 @@
-// A book's pages, and what their files are called. Html escapes each value that's put into it.
+// The pages, and what their files are called. Html escapes each value that's put into it.
 //
-// A page can be ten times the size of its job, so it's never held whole, but passed to `add` in
-// pieces.
+// A book's page can be ten times the size of its job, so it's never held whole, but passed to `add`
+// in pieces.
 import markup
 import time
 import ./protocol { QueueName }
@@ -51,6 +51,38 @@ pub fn folder_name(queue: QueueName) -> Text {
   }
 
   name
+}
+
+// What the front page says about a book. `title` and `printed` are its last chapter's.
+pub data Entry { queue: QueueName, chapter_count: Size, title: Text, printed: Moment }
+
+// With as many books as the server takes, and the longest names and titles, this is about 2 MB.
+pub fn front(entries: [Entry]) -> Html {
+  var page: Html = "{head("Books")}<h1>Books</h1>\n"
+  if entries.is_empty() { return "{page}<p>No books yet.</p>\n" }
+
+  page.add("<ul>\n")
+  for entry in newest_first(entries) { page.add(front_entry(entry)) }
+  page.add("</ul>\n")
+  page
+}
+
+fn newest_first(entries: [Entry]) -> List<Entry> {
+  claim is_permutation(result, entries)
+  claim every i in 1..result.size {
+    (above, below) = (result[i - 1], result[i])
+    above.printed > below.printed or (above.printed == below.printed and above.queue <= below.queue)
+  }
+
+  entries.sorted_by(entry => (-entry.printed.micros(), entry.queue[..]))
+}
+
+fn front_entry(entry: Entry) -> Html {
+  folder = folder_name(entry.queue)
+  name: Html = "<a href='./{folder}/{contents_file}'>{entry.queue}</a>"
+  count = entry.chapter_count.with_noun("chapter", "chapters")
+  last: Html = "<a href='./{folder}/{chapter_file(entry.chapter_count)}'>{entry.title}</a>"
+  "<li>{name} <small>{count}, last printed {date_and_time(entry.printed)}: {last}</small></li>\n"
 }
 
 pub fn contents<E>(
@@ -134,11 +166,15 @@ fn sheet<E>(text: Str, add: fn(Html) fails E) fails E {
 }
 
 pub fn byline(heading: Heading) -> Text {
-  clock = time.time_of_day(heading.received)
-  var line = "Printed {time.date(heading.received)} at {clock.hour.zero_pad(2)}:{clock.minute.zero_pad(2)} UTC"
+  var line = "Printed {date_and_time(heading.received)}"
   if not heading.owner.is_empty() { line.add(" by {heading.owner}") }
   if not heading.host.is_empty() { line.add(" from {heading.host}") }
   line
+}
+
+fn date_and_time(moment: Moment) -> Text {
+  clock = time.time_of_day(moment)
+  "{time.date(moment)} at {clock.hour.zero_pad(2)}:{clock.minute.zero_pad(2)} UTC"
 }
 
 fn head(title: Str) -> Html {

@@ -30,6 +30,49 @@ fn chapter_of(files: [Str], number: Int = 1, links: Links = no_links) -> Text {
   page_of("lp", Chapter { number, links, heading: heading("Sales"), texts })
 }
 
+test "the front page says when there are no books" {
+  html = front([]).text()
+  expect html.contains("<title>Books</title>")
+  expect html.ends_with("</style>\n\n<h1>Books</h1>\n<p>No books yet.</p>\n")
+}
+
+test "the front page links to each book and its last chapter" {
+  expect front([
+    Entry { queue: "reports", chapter_count: 2, title: "Stock", printed: noon },
+    Entry { queue: "sys$print", chapter_count: 1, title: "Log", printed: noon + 24h + 5m },
+  ])
+    .text()
+    .ends_with("""
+      <h1>Books</h1>
+      <ul>
+      <li><a href='./sys~24print/index.html'>sys$print</a> <small>1 chapter, last printed 2027-01-07 at 12:05 UTC: <a href='./sys~24print/chapter-0001.html'>Log</a></small></li>
+      <li><a href='./reports/index.html'>reports</a> <small>2 chapters, last printed 2027-01-06 at 12:00 UTC: <a href='./reports/chapter-0002.html'>Stock</a></small></li>
+      </ul>
+
+      """)
+}
+
+// By their folders' names, `$` would come last, and by their escaped names, `<` would come before
+// `0`.
+test "the newest book is first, by however little, and ties go by name" {
+  books: List<(QueueName, Duration)> = [
+    ("a", -1us),
+    ("b", 0s),
+    ("<", 0s),
+    ("z", 1us),
+    ("_", 0s),
+    ("0", 0s),
+    ("$", 0s),
+    ("b2", 0s),
+  ]
+  entries = books.map(((queue, late)) => {
+    Entry { queue, chapter_count: 1, title: "Sales", printed: noon + late }
+  })
+
+  names = front(entries).text().split_text("/index.html'>")[1..].map(it => copy it.cut('<').0)
+  expect names == ["z", "$", "0", "&lt;", "_", "b", "b2", "a"]
+}
+
 test "the contents link to each chapter, and say who printed it" {
   html = contents_of("lp", [heading("Sales", "ann", "vax"), heading("Stock")])
   expect html.contains("""
@@ -78,6 +121,7 @@ test "nothing that a sender wrote becomes markup" {
   hostile = heading(attack, attack, attack)
   texts: List<Frozen<Text>> = [Frozen.of(copy attack)]
   for html in [
+    copy front([Entry { queue, chapter_count: 1, title: attack, printed: noon }]).text(),
     contents_of(queue, [hostile]),
     page_of(queue, Chapter { number: 1, links: no_links, heading: hostile, texts }),
   ] {
