@@ -8,6 +8,7 @@ import tasks
 import server/listener
 import server/saved_state
 import server/saved_state_disk
+import ./front_page
 import ./publisher
 import ./state { State, database }
 import ./talk
@@ -22,8 +23,13 @@ data Options is cli.Cli {
 }
 
 fn run_listener(address: net.Address, books: Path) {
-  // Apart from the store, only the publisher writes files.
-  claim never uses files except [files.read, publisher.publish, saved_state.Store]
+  // Apart from the store, only these two write files.
+  claim never uses files except [
+    files.read,
+    publisher.publish,
+    front_page.publish,
+    saved_state.Store,
+  ]
 
   has_listened = listener.serve(
     address.host,

@@ -368,6 +368,7 @@ test "whatever fails, a job is a whole chapter or none, and an acknowledged one 
 
     expect chapter_count() == book.size and volume_ranges() == [(1, book.size)]
     expect page("lp/chapter-0001.html").contains("Next") == (book.size == 2)
+    expect read_front_page() == [("lp", book.size, book[book.size - 1].0)]
 
     // What was recovered is a sound base for later chapters.
     expect print("c", "three")
@@ -666,6 +667,121 @@ test "a volume that was written just before a kill isn't written again" {
   })
 }
 
+// ## The front page
+
+const front_path = "data/books/index.html"
+
+// Returns each entry's name, count and title, still escaped, once it's seen to agree with the pages
+// that it links to.
+fn read_front_page() -> List<(Text, Int, Text)> {
+  wait(1s)
+  page("index.html").lines().filter(line => line.starts_with("<li>")).map(entry => {
+    [_, book, last] = entry.split_text("<a href='./") else panic("an entry has two links")
+    (name, title) = (between(book, "'>", "</a>"), between(last, "'>", "</a>"))
+    (contents, chapter) = (page(book.cut('\'').0), page(last.cut('\'').0))
+    count = contents.count("<li>")
+    expect contents.contains("<h1>{name}</h1>") and chapter.contains("<h1>{count}. {title}</h1>")
+
+    printed = between(chapter, "<small>Printed ", " UTC")
+    expect between(book, "<small>", ": ")
+      == "{count} chapter{if count == 1 { "" } else { "s" }}, last printed {printed} UTC"
+    (name, count, title)
+  })
+}
+
+test "a new server's front page has no books" {
+  with_server(() => {
+    expect read_front_page() == []
+    expect page("index.html").contains("<h1>Books</h1>\n<p>No books yet.</p>")
+  })
+}
+
+test "the front page has one entry for each book, and the last to be printed to is first" {
+  with_server(() => {
+    expect print("Sales", "text", "reports")
+    wait(2m)
+    expect print("Stock", "text", "reports") and print(" ", "text", "payroll")
+    expect read_front_page() == [("payroll", 1, "Untitled"), ("reports", 2, "Stock")]
+    expect not page("index.html").contains("No books")
+
+    expect print("Tax", "text", "REPORTS")
+    expect read_front_page() == [("reports", 3, "Tax"), ("payroll", 1, "Untitled")]
+    for link in ["reports/index.html", "reports/chapter-0003.html"] {
+      expect page("index.html").contains("href='./{link}'")
+    }
+  })
+}
+
+test "no queue or title can be markup on the front page, or take its place" {
+  with_server(() => {
+    expect print("</a>&amp;", "text", "SYS$<b>") and print("Log", "text", "index.html")
+    expect read_front_page()
+      == [("index.html", 1, "Log"), ("sys$&lt;b&gt;", 1, "&lt;/a&gt;&amp;amp;")]
+    expect page("index.html").contains("href='./sys~24~3cb~3e/index.html'")
+  })
+}
+
+test "a deleted front page comes back with any book's next chapter, or at the next start" {
+  with_server(() => {
+    expect print("one", "text", "older") and print("two", "text", "newer")
+    expect read_front_page().size == 2
+    remove_file(front_path)
+    expect print("three", "text", "older")
+    expect read_front_page() == [("older", 2, "three"), ("newer", 1, "two")]
+
+    remove_file(front_path)
+    send_sigterm()
+    start([])
+    expect read_front_page() == [("older", 2, "three"), ("newer", 1, "two")]
+  })
+}
+
+test "after four senders and a kill, the front page has all of their books" {
+  set_time_limit(120s)
+  with_server(() => {
+    set_disk_fault(:slow(50ms))  // so that the kill leaves work undone
+    _ = tasks.map_index(4, sender => {
+      for i in 0..10 { expect print("job {sender}{i}", "text", "q{sender}{i}") }
+    })
+
+    kill()
+    expect page("index.html").count("<li>") < 40
+    start([])
+    wait(1m)
+    expect read_front_page().sorted()
+      == List.filled_by(40, i => ("q{i.zero_pad(2)}", 1, "job {i.zero_pad(2)}"))
+  })
+}
+
+test "a book that's published while the front page is being written is listed too" {
+  pause = 100ms * each(0..20)
+  with_server(() => {
+    set_disk_fault(:slow(100ms))
+    expect print("one", "text", "a")
+    wait(pause)
+    expect print("two", "text", "b")
+    wait(10s)
+    expect read_front_page() == [("b", 1, "two"), ("a", 1, "one")]
+  })
+}
+
+test "a front page that a full disk held up is written once there's room" {
+  with_server(() => {
+    expect print("one", "text") and read_front_page().size == 1
+    send_sigterm()
+    remove_file(front_path)
+    set_disk_fault(:slow(100ms))
+    start([])
+    set_disk_fault(:full)
+    wait(1m)
+    expect read_file(front_path) is none
+
+    set_disk_fault(:ok)
+    wait(1m)
+    expect read_front_page() == [("lp", 1, "one")]
+  })
+}
+
 // ## The server against a plain model
 
 // One queue's name begins the other's, and with two file names, jobs often overlap.
@@ -747,6 +863,15 @@ fn check_against_model(steps: [(Sender, Step)]) {
       expect read_volumes(queue).flat_map(it => it.sheets()).join("")
         == book.map(it => "{it.1}\n").join("")
     }
+
+    // Going back from the newest chapter, each book is listed when it's first met.
+    var entries = List<(Text, Int, Text)>()
+    for (queue, (title, _)) in chapters.reversed() {
+      if entries.any(it => it.0 == queue) { continue }
+      entries.push((queue, chapters.count(it => it.0 == queue), title))
+    }
+
+    expect read_front_page() == entries
   })
 }
 

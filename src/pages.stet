@@ -13,6 +13,7 @@ const style: Html = embed "style.html"
 
 const max_piece_size = 16 << 10  // before it's escaped
 
+pub const front_file = "index.html"  // beside the books' folders
 pub const contents_file = "index.html"
 
 pub fn chapter_file(number: Int) -> Text { "chapter-{number.zero_pad(4)}.html" }

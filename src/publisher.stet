@@ -11,6 +11,7 @@ import server/rules
 import server/saved_state { Tx }
 import server/store
 import ./epub
+import ./front_page
 import ./pages
 import ./protocol { QueueName }
 import ./state { Heading, State, database }
@@ -43,18 +44,19 @@ pub fn schedule(edit tx: Tx, queue: QueueName) {
 
 // This goes on until the server stops.
 pub fn run(books: Path) {
-  _ = tasks.all(schedule_older_books, () => run_updates(books))
+  _ = tasks.all(schedule_at_start, () => run_updates(books), () => front_page.run(books))
 }
 
 // A book from before there were volumes has no update waiting, and may never get another chapter.
-fn schedule_older_books() {
+// The front page may be missing.
+fn schedule_at_start() {
   queues = database.state().books_lacking_volumes()
-  if queues.is_empty() { return }
   loop {
     database.change(rules.no_caller(), (_, tx) => {
       for queue in queues { schedule(edit tx, queue) }
+      front_page.schedule(edit tx)
     }) catch e {
-      Log.line("can't start on the books' volumes yet: {e}")
+      Log.line("can't start to bring the books up to date yet: {e}")
       if tasks.sleep(5s) is :woke { continue }
     }
 
@@ -200,6 +202,7 @@ fn save_file<E>(folder: Path, file: Str, lay_out: fn(fn([u8]) fails io.Error) fa
 fn finish(edit state: State, edit tx: Tx, update: Update, published: Published) {
   state.mark_published(update.queue, published.chapter_count)
   for volume in published.volumes { state.record_volume(update.queue, volume) }
+  front_page.schedule(edit tx)
 
   // More chapters may have arrived while the pages were being written.
   if state.book(update.queue).chapter_count > published.chapter_count {

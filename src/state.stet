@@ -17,6 +17,9 @@ pub data Heading { title: Text, owner: Text, host: Text, received: Moment }
 // A chapter's data files are kept as they were sent, so that its page can always be made again.
 data Body { documents: List<Document> }
 
+// A book on the front page, and its number of chapters.
+pub type Listed = (QueueName, Size)
+
 // A book's chapters are numbered from 1.
 type ChapterKey = (QueueName, Int)
 
@@ -148,6 +151,15 @@ pub fn State.text_size(self, queue: QueueName, number: Int) -> Size {
 
 pub fn State.volumes_of(self, queue: QueueName) -> List<Volume> {
   @volumes.all().under(queue).values()
+}
+
+// Only counts the chapters that have been published, so that the front page can link to them.
+pub fn State.listed_books(self) -> List<Listed> {
+  @books.all().keys().filter_map(queue => {
+    // The first of these falls while deleted pages come back, and an older book has no volumes.
+    count = max(@book(queue).published_count, volumes.chapter_count(@volumes_of(queue)))
+    if count > 0 { some((queue, count)) } else { none }
+  })
 }
 
 // Returns the books that have a chapter which is in no volume yet.

@@ -27,6 +27,19 @@ test "chapters may be added and published" {
   expect broken_by(state => state.mark_published("lp", 2)) is none
 }
 
+test "a book is listed with the chapters that have been published, even if pages were deleted" {
+  var state = State {}
+  for title in ["one", "two", "three"] { state.add_chapter("lp", job(title), Moment.epoch()) }
+  expect state.listed_books() == []
+
+  state.mark_published("lp", 2)
+  expect state.listed_books() == [("lp", 2)]
+
+  state.record_volume("lp", Volume { number: 1, first: 1, last: 2, text_size: 6 })
+  state.mark_published("lp", 0)
+  expect state.listed_books() == [("lp", 2)]
+}
+
 test "a chapter can't be changed or removed" {
   rule = some("a chapter is never changed or removed")
   expect broken_by(state => state.headings.put(("lp", 1), heading)) == rule
