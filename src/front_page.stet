@@ -54,6 +54,19 @@ pub fn publish(books: Path) -> List<Listed> {
   listed
 }
 
+// A book's contents link to the front page, so they can't wait for its update. This never replaces
+// a page, which could be newer.
+pub fn make_if_missing(books: Path) {
+  claim before io.make_folders(made) { made == books }
+  claim before io.save_new(path, _) { path == path_in(books) }
+  claim never uses files except [files.read, io.make_folders, io.save_new]
+
+  if io.exists(path_in(books)) { return }
+  io.make_folders(books)
+  page = lay_out(database.state().listed_books())
+  io.save_new(path_in(books), page) catch io.Error { reason: :exists, .. } {}
+}
+
 // That's done on another core, so that senders don't wait for a long list.
 fn lay_out(listed: [Listed]) -> Text {
   entries = listed.map(((queue, chapter_count)) => {

@@ -425,6 +425,10 @@ fn broken_links(max_count: Size) -> List<(Text, Text)> {
     }
   }
 
+  if read_file("data/books/lp/index.html") is not none and read_file(front_path) is none {
+    broken.push(("index.html", "../index.html"))
+  }
+
   broken
 }
 
@@ -469,6 +473,7 @@ test "in a new, an old or a deleted book, a power failure neither breaks a link 
     if is_deleted {
       for file in page_files(old_count) { remove_file("data/books/lp/{file}") }
       remove_file(volume_path(1))
+      remove_file(front_path)
     }
 
     watch_links(4, () => {
@@ -480,6 +485,7 @@ test "in a new, an old or a deleted book, a power failure neither breaks a link 
     })
 
     expect read_book() == List.filled(4, ("report", "text")) and volume_ranges() == [(1, 4)]
+    expect read_front_page() == [("lp", 4, "report")]
     for number in 1..=4 {
       neighbors = [0, number - 1, number + 1].filter(i => i <= 4).map(i => copy files[i])
       expect links_of(files[number]) == some(Set.of(neighbors))
@@ -672,7 +678,7 @@ test "a volume that was written just before a kill isn't written again" {
 const front_path = "data/books/index.html"
 
 // Returns each entry's name, count and title, still escaped, once it's seen to agree with the pages
-// that it links to.
+// that it links to, and its book to link back.
 fn read_front_page() -> List<(Text, Int, Text)> {
   wait(1s)
   page("index.html").lines().filter(line => line.starts_with("<li>")).map(entry => {
@@ -680,6 +686,7 @@ fn read_front_page() -> List<(Text, Int, Text)> {
     (name, title) = (between(book, "'>", "</a>"), between(last, "'>", "</a>"))
     (contents, chapter) = (page(book.cut('\'').0), page(last.cut('\'').0))
     count = contents.count("<li>")
+    expect contents.contains("<a href='../index.html'>All books</a>")
     expect contents.contains("<h1>{name}</h1>") and chapter.contains("<h1>{count}. {title}</h1>")
 
     printed = between(chapter, "<small>Printed ", " UTC")
@@ -762,6 +769,30 @@ test "a book that's published while the front page is being written is listed to
     expect print("two", "text", "b")
     wait(10s)
     expect read_front_page() == [("b", 1, "two"), ("a", 1, "one")]
+  })
+}
+
+test "the front page never links to a page that's still to be written" {
+  with_server(() => {
+    expect print("one", "text", "other") and read_front_page().size == 1
+    remove_file(front_path)
+    set_disk_fault(:slow(100ms))
+    tasks.cancel_when(
+      () => {
+        expect print("two", "text", "other")
+        print_many(6)
+        wait(20s)
+      },
+      () => {
+        while tasks.sleep(50ms) is :woke {
+          for link in (read_file(front_path) else continue).split_text("href='./")[1..] {
+            expect read_file("data/books/{link.cut('\'').0}") is not none
+          }
+        }
+      },
+    )
+
+    expect read_front_page() == [("lp", 6, "report"), ("other", 2, "two")]
   })
 }
 

@@ -83,6 +83,10 @@ test "the contents link to each chapter, and say who printed it" {
     """)
 }
 
+test "the contents link to the front page, above their heading" {
+  expect contents_of("lp", []).contains("<nav><a href='../index.html'>All books</a></nav>\n<h1>lp<")
+}
+
 test "the contents link to each volume, above the chapters" {
   volumes = [
     Volume { number: 1, first: 1, last: 100, text_size: 500 },

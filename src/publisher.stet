@@ -82,13 +82,23 @@ fn file_path(folder: Path, file: Str) -> Path { "{folder}/{file}" }
 data Published { chapter_count: Size, volumes: List<Volume> }
 
 fn publish(books: Path, queue: QueueName) -> Published {
-  // Nothing is made but this book's folder, and files in it.
-  claim before io.make_folders(made) { made == book_folder(books, queue) }
+  // Nothing is made but this book's folder, files in it, and the front page that it links to.
+  claim before io.make_folders(made) { made == book_folder(books, queue) or made == books }
+  claim before front_page.make_if_missing(folder) { folder == books }
   claim before save_file(into, _, _) { into == book_folder(books, queue) }
-  claim never uses files except [files.read, io.make_folders, save_file, saved_state.Store]
+  claim never uses files except [
+    files.read,
+    io.make_folders,
+    save_file,
+    front_page.make_if_missing,
+    saved_state.Store,
+  ]
 
   book = database.state().book(queue)
   folder = book_folder(books, queue)
+  front_page.make_if_missing(books)
+
+  // This syncs `books`, so a front page that was just made is there to stay.
   io.make_folders(folder)
   present = Set.of(io.list_names(folder))
 
