@@ -743,6 +743,63 @@ test "a deleted front page comes back with any book's next chapter, or at the ne
   })
 }
 
+// The earlier program's contents were the same, but for this link.
+fn make_books_older(folders: [Str]) {
+  send_sigterm()
+  remove_file(front_path)
+  for folder in folders {
+    older =
+      page("{folder}/index.html").replace("<nav><a href='../index.html'>All books</a></nav>\n", "")
+    expect not older.contains("All books")
+    write_file("data/books/{folder}/index.html", older)
+  }
+}
+
+test "older books get their entries and links at the next start, and nothing else is written" {
+  set_time_limit(120s)
+  with_server(() => {
+    print_many(150)
+    expect print("Sales", "text", "b")
+    wait(1m)
+    make_books_older(["lp", "b"])
+
+    written = (count_writes_containing(", volume"), count_writes_containing("Contents of"))
+    start([])
+    wait(1m)
+    expect read_front_page() == [("b", 1, "Sales"), ("lp", 150, "report")]
+    expect (count_writes_containing(", volume"), count_writes_containing("Contents of")) == written
+  })
+}
+
+test "whatever fails as the server starts, an older book gets its entry and its link" {
+  set_time_limit(120s)
+  with_server(() => {
+    expect print("Sales", "text") and read_book().size == 1
+    make_books_older(["lp"])
+    simulate(() => {
+      start([])
+      wait(1s)
+    })
+
+    expect not page("lp/index.html").contains("All books") or read_file(front_path) is not none
+    wait(1m)
+    expect read_front_page() == [("lp", 1, "Sales")]
+  })
+}
+
+test "a book whose contents were deleted is whole again at the next start" {
+  with_server(() => {
+    expect print("a", "one") and print("b", "two") and read_book().size == 2
+    send_sigterm()
+    for file in page_files(2) { remove_file("data/books/lp/{file}") }
+
+    start([])
+    expect read_front_page() == [("lp", 2, "b")] and read_book() == [("a", "one"), ("b", "two")]
+    expect page("lp/chapter-0001.html").contains("Next")
+    expect page("lp/chapter-0002.html").contains("Previous")
+  })
+}
+
 test "after four senders and a kill, the front page has all of their books" {
   set_time_limit(120s)
   with_server(() => {

@@ -86,6 +86,7 @@ fn front_entry(entry: Entry) -> Html {
   "<li>{name} <small>{count}, last printed {date_and_time(entry.printed)}: {last}</small></li>\n"
 }
 
+// A book's contents begin with this, so their first bytes say whether they have the link.
 pub fn contents_top(queue: QueueName) -> Html {
   "{head(queue)}<nav><a href='../{front_file}'>All books</a></nav>\n"
 }

@@ -44,13 +44,24 @@ pub fn schedule(edit tx: Tx, queue: QueueName) {
 
 // This goes on until the server stops.
 pub fn run(books: Path) {
-  _ = tasks.all(schedule_at_start, () => run_updates(books), () => front_page.run(books))
+  _ = tasks.all(
+    () => schedule_at_start(books),
+    () => run_updates(books),
+    () => front_page.run(books),
+  )
 }
 
-// A book from before there were volumes has no update waiting, and may never get another chapter.
-// The front page may be missing.
-fn schedule_at_start() {
-  queues = database.state().books_lacking_volumes()
+// A book from before there was a front page has no update waiting, and may never get another
+// chapter. That takes in those from before there were volumes.
+fn schedule_at_start(books: Path) {
+  var queues = List<QueueName>()
+  for queue in database.state().queues() {
+    // If the contents can't be read, the update writes them again, or logs why it can't.
+    is_linked = links_to_front_page(books, queue) catch _ { false }
+    if not is_linked { queues.push(queue) }
+    if not tasks.yield_now() { return }
+  }
+
   loop {
     database.change(rules.no_caller(), (_, tx) => {
       for queue in queues { schedule(edit tx, queue) }
@@ -62,6 +73,12 @@ fn schedule_at_start() {
 
     return
   }
+}
+
+fn links_to_front_page(books: Path, queue: QueueName) -> Bool {
+  top = pages.contents_top(queue)
+  file = io.open(file_path(book_folder(books, queue), pages.contents_file))
+  file.read_exact(0, top.text().size) is some(bytes) and bytes == top.text().bytes
 }
 
 fn run_updates(books: Path) {
@@ -114,8 +131,9 @@ fn publish(books: Path, queue: QueueName) -> Published {
   // links that lead on. A link that leads back needs a draft there, which links to no chapter.
   if not present.has(pages.contents_file) { save_contents(folder, queue, [], 0) }
   for number in reverse 1..=book.chapter_count {
-    // The chapter that used to be the last one is written again, since it needs a link to the next.
-    if number < book.published_count and present.has(pages.chapter_file(number)) { continue }
+    // The chapter that used to be the last one is written again if it needs a link to the next.
+    is_finished = number < book.published_count or book.published_count == book.chapter_count
+    if is_finished and present.has(pages.chapter_file(number)) { continue }
     links = pages.Links { previous: number > 1, next: number < book.chapter_count }
     if links.previous and not present.has(pages.chapter_file(number - 1)) {
       save_chapter(folder, queue, number - 1, pages.Links { previous: false, next: false })

@@ -89,6 +89,8 @@ spec fn State.counts_match(self) -> Bool {
 
 pub proof fn counts_match_at_first() { claim State {}.counts_match() }
 
+pub fn State.queues(self) -> List<QueueName> { @books.all().keys() }
+
 // A queue that has never had a job has an empty book.
 pub fn State.book(self, queue: QueueName) -> Book { @books.get(queue) else Book {} }
 
@@ -155,17 +157,10 @@ pub fn State.volumes_of(self, queue: QueueName) -> List<Volume> {
 
 // Only counts the chapters that have been published, so that the front page can link to them.
 pub fn State.listed_books(self) -> List<Listed> {
-  @books.all().keys().filter_map(queue => {
+  @queues().filter_map(queue => {
     // The first of these falls while deleted pages come back, and an older book has no volumes.
     count = max(@book(queue).published_count, volumes.chapter_count(@volumes_of(queue)))
     if count > 0 { some((queue, count)) } else { none }
-  })
-}
-
-// Returns the books that have a chapter which is in no volume yet.
-pub fn State.books_lacking_volumes(self) -> List<QueueName> {
-  @books.all().keys().filter(queue => {
-    volumes.chapter_count(@volumes_of(queue)) < @book(queue).chapter_count
   })
 }
 
