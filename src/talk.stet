@@ -201,10 +201,15 @@ fn save(queue: QueueName, job: Job) {
 
   database.change(rules.no_caller(), (state, tx) => {
     // That change saves nothing else, and has the chapter's pages written.
-    claim state.adds_chapter_to(old state, queue, job, old tx.now)
+    claim any Clock.now() returned now {
+      state.adds_chapter_to(old state, queue, job, max(old tx.now, now))
+    }
+
     claim publisher.schedule(_, queue) returned _
 
-    state.add_chapter(queue, job, tx.now)
+    // Two jobs can be saved within one of `tx.now`'s milliseconds, and the front page has to tell
+    // which was later. `tx.now` is only ahead of the clock if that's been set back a little.
+    state.add_chapter(queue, job, max(tx.now, Clock.now()))
     publisher.schedule(edit tx, queue)
   })
 }

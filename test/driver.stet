@@ -51,6 +51,21 @@ pub fn print_many(port: net.Port, queue: Str, count: Size, labels: Str = "") {
   if replies != List.filled(4 * count, u8(0)) { panic("a job under the limits was refused") }
 }
 
+// Waits for the front page to have entries that pass this test. Each is a line of HTML.
+pub fn wait_for_entries(are_right: fn([Text]) -> Bool) {
+  front: Path = "data/books/index.html"
+  for _ in 0..600 {
+    if io.exists(front)
+        and are_right(io.read_text(front).split_text("<li>")[1..].map(it => copy it)) {
+      return
+    }
+
+    _ = tasks.sleep(100ms)
+  }
+
+  panic("the front page is wrong")
+}
+
 // Waits for a book to have this many chapters, and returns their pages.
 pub fn read_book(queue: Str, chapter_count: Int, data: Path = "data") -> List<Text> {
   contents: Path = "{data}/books/{queue}/index.html"
