@@ -39,18 +39,15 @@ fn path_in(books: Path) -> Path { "{books}/{pages.front_file}" }
 pub fn publish(books: Path) -> List<Listed> {
   // Nothing is made but the folder of books, and this one file in it.
   claim before io.make_folders(made) { made == books }
-  claim before io.save(path, _) { path == path_in(books) }
-  claim never uses files except [files.read, io.make_folders, io.save]
+  claim before io.update(path: saved) { saved == path_in(books) }
+  claim never uses files except [files.read, io.make_folders, io.update]
 
   listed = database.state().listed_books()
   page = lay_out(listed)
-  if not io.exists(path_in(books)) {
-    io.make_folders(books)
-  } else if io.read(path_in(books)) == page.bytes {
-    return listed
-  }
+  if not io.exists(path_in(books)) { io.make_folders(books) }
 
-  io.save(path_in(books), page)
+  // Unlike a save, this waits for `make_if_missing`, and leaves an unchanged page alone.
+  io.update(path_in(books), _ => copy page.bytes)
   listed
 }
 

@@ -8,10 +8,11 @@ pub fn start_server(
   port: net.Port,
   settings: List<exec.EnvVar> = [],
   data: Path = "data",
+  take log: exec.Stdio = :inherit,
 ) -> exec.Child {
   program = Env.get("PROGRAM") else panic("PROGRAM isn't set")
   command = exec.any_program(program, ["--listen", "127.0.0.1:{port}", "--data", data.display()])
-  :started(server) = exec.start(command, exec.Start { output: :pipe, error: :inherit, settings })
+  :started(server) = exec.start(command, exec.Start { output: :pipe, error: log, settings })
     else panic("the server didn't start")
   if Exec.stream(server, :output)?.next() is none { panic("the server didn't start") }
   server
