@@ -3,7 +3,7 @@ import exec
 import net
 import settings
 import tasks
-import ./driver { print, print_many, read_book, start_server }
+import ./driver { print, print_many, read_book, start_server, wait_for_entries }
 
 fn check(holds: Bool, problem: Literal) {
   if not holds { panic(problem) }
@@ -48,5 +48,9 @@ fn main() {
 
   page = read_book("late{last_book}", 51)[50]
   check(page.contains("<pre>text {last_chapter}\n</pre>"), "the last chapter has the wrong text")
+  wait_for_entries(entries => {
+    entries is [newest, ..] and newest.contains(">late{last_book}</a> <small>51 chapters,")
+  })
+
   check(exec.stop(second_run, :term, 10s) is :exited(0), "the server didn't stop cleanly")
 }

@@ -6,7 +6,7 @@ import io
 import net
 import settings
 import tasks
-import ./driver { is_accepted, print, read_book, start_server }
+import ./driver { is_accepted, print, read_book, start_server, wait_for_entries }
 
 const max_text_size = 16 << 20
 
@@ -66,6 +66,13 @@ fn main() {
   if not read_book("large", 1)[0].contains(largest) {
     panic("the largest job didn't survive a kill")
   }
+
+  // The front page is among the files that have to be private.
+  wait_for_entries(entries => {
+    entries is [newer, older]
+      and newer.contains(">large</a> <small>1 chapter,")
+      and older.contains(">busy</a> <small>100 chapters,")
+  })
 
   if exec.stop(second_run, :term, 10s) is not :exited(0) { panic("the server didn't stop cleanly") }
   check_files_are_private()
