@@ -9,7 +9,7 @@ import ./driver { print, read_book, start_with_memory }
 // and 0x80 is a euro sign, which takes three bytes in UTF-8.
 const kinds: List<u8> = ['x', '"', 0xc4, 0x80, '_', ' ', '\t', '\n', '\r', 0x0b, 0x0c, 0x08]
 
-const server_count = 3  // side by side, each with its own port and folder
+const server_count = 4  // side by side, each with its own port and folder
 
 // Saving a job takes up to about ten times its size, so this server has little room to spare.
 fn check_pair(port: net.Port, first: u8, second: u8) {
