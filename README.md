@@ -2,7 +2,8 @@
 
 A line printer daemon (RFC 1179) for an old system that can only print. Each print queue is a book,
 and each text job becomes its next chapter. A book is a folder of linked HTML pages with a table of
-contents, which any browser can open, and EPUB volumes of the same chapters for an e-reader.
+contents, which any browser can open, and EPUB volumes of the same chapters for an e-reader. A front
+page lists all of the books.
 
 ## Running it
 Build it with `stet release`, and start it:
@@ -17,8 +18,9 @@ Point the old system's remote printer at it, with any queue name. To try it with
     printf '\x0313 dfA1\nHello, book!\n\0' >&3
     head -c 5 <&3 | od -An -tx1   # five zeros: everything was accepted
 
-Then open `data/books/reports/index.html`. The rest of `data` holds the jobs as they were sent, and
-the pages and volumes are made from those. Only the server's own user can read any of it.
+Then open the front page, `data/books/index.html`, and bookmark it. Outside `books`, `data` holds the
+jobs as they were sent, and the pages and volumes are made from those. Only the server's own user can
+read any of it.
 
 Most senders can only print to port 515, so for a real one use `--listen 0.0.0.0:515`, which takes
 the right to bind a low port. **The protocol has no sign-in or encryption,** so anyone who can reach
@@ -26,6 +28,22 @@ the port can add chapters. Keep it on a network that you trust.
 
 For jobs of 16 MiB, give it at least 512 MB of memory. Saving one takes about ten times its size,
 and the store can briefly need 500 MB to merge a few dozen of them.
+
+## The front page
+`books/index.html` has an entry for each book, and the one that was printed to last comes first:
+
+    reports
+    2 chapters, last printed 2027-01-06 at 14:35 UTC: Stock
+
+The name leads to the book's contents, where `All books` leads back, and the title leads to its last
+chapter. The links work wherever you copy the whole `books` folder.
+
+The page is brought up to date just after a job is acknowledged. If it's deleted, it comes back with
+the next chapter of any book, or at the next start.
+
+Books from before there was a front page get their entries and links when the server next starts.
+Their times were only saved to the millisecond, so two that were last printed to within the same one
+are tied, and go by name.
 
 ## Getting a book onto an e-reader
 A book's folder has `volume-0001.epub`, `volume-0002.epub` and so on, and its contents page links to
@@ -111,8 +129,8 @@ run of more than 64 KiB with no CR, line break or form feed is shown as it is, w
 
 ## What's proved, and what's tested
 The numbers are those of the rules in NOTES.md. The proofs take the word of Stet's libraries for the
-store, the connection and paths. They follow a job as far as its saved copy. That the pages and
-volumes show that copy is only tested.
+store, the connection and paths. They follow a job as far as its saved copy. That the pages, the
+volumes and the front page show that copy is only tested.
 
 Proved:
 - **A chapter is whole (1).** A file is only taken once all of its bytes and its end mark have been
@@ -135,12 +153,15 @@ Proved:
   its saved chapters are exactly those from 1 to that count. Each save is also checked for this as
   it's made, in the rows that it changes.
 - **Pages and volumes stay in their folder (6).** Each queue has a folder name of its own, which is never empty
-  and has no slash or dot. While it serves, the server writes only to the store and to the folder of
-  the book that it's publishing. Joining those names into a path is only tested.
+  and has no slash or dot. While it serves, the server writes only to the store, to the front page
+  and to the folder of the book that it's publishing. Joining those names into a path is only tested.
 - **Placing a chapter in a volume loses none and moves none (9).** It goes at the end of the last
   volume, or begins a new one just when the limits say so. The volumes' chapters stay numbered from
   1 with no gap or overlap. Measuring a chapter, saving the division and writing the files are only
   tested.
+- **Sorting the front page's entries loses none and repeats none (11).** The newest comes first, and
+  ties go by name. Finding the books, their counts and their last chapters is only tested, and so is
+  writing the page.
 
 Checked by the compiler:
 - Pages, and a volume's XHTML, are built as `Html`, which escapes what's put into it, and package.stet
@@ -159,8 +180,12 @@ Only tested:
   that complete contents aren't written again.
 - That each chapter reaches its volume whole (9), in older books too, and that a volume is complete
   at every moment (10) and isn't written without need.
+- That the front page catches up with every book (11), despite several senders, a crash, a power
+  failure or a full disk, that it comes back if it's deleted, and that it links to no unwritten page.
+- That older books get their entries and links, with no chapter or volume written again.
 - What's in a volume, and how a long chapter is divided. test/volumes.py reads volumes with Python's
   ZIP and XML parsers. They haven't been tried in EPUBCheck or on a real e-reader.
 - That a job which the server has the memory to save is one that it has the memory to publish.
 - The limits on sizes, files, silence, senders, books and chapters.
-- That the log names no job or queue, and that other users can't read the files.
+- That the log names no job or queue, and that other users can't read the files, the front page
+  among them (12).
