@@ -129,22 +129,27 @@ run of more than 64 KiB with no CR, line break or form feed is shown as it is, w
 
 ## What's proved, and what's tested
 The numbers are those of the rules in NOTES.md. The proofs take the word of Stet's libraries for the
-store, the connection and paths. They follow a job as far as its saved copy. That the pages, the
-volumes and the front page show that copy is only tested.
+store, the connection and paths. They leave two gaps, which are only tested:
+- A connection's files wait until they make a whole job. What happens when a file joins them is
+  proved, but not that the connection then keeps just the files that should still wait. So for rules
+  1, 2 and 4, it isn't proved that a waiting file is never forgotten, or a used one never printed again.
+- A job is followed as far as its saved copy. It isn't proved that the pages, the volumes and the
+  front page show that copy, or that they're written whenever they need to be.
 
 Proved:
 - **A chapter is whole (1).** A file is only taken once all of its bytes and its end mark have been
   read, and is kept under the name that it was announced with. A job is saved only when its control
-  file and every data file that this asks to print are there, and as soon as they are.
-- **Order doesn't matter (2).** The job has just those files, in the order that was read from its
-  control file, whichever arrived first.
+  file and every data file that it asks to print are there.
+- **Order doesn't matter (2).** A job is whole as soon as its last file joins the others, whether
+  that's its control file or a data file. It has just the files that its control file names, in the
+  order that was read from there.
 - **An incomplete job leaves no trace (3).** Until a job is whole, none of it reaches the store or
   a file. An abort empties the connection's waiting files, and saves nothing. A refusal does leave a
   line in the log, and it's only tested that this holds nothing of the job.
 - **Jobs don't mix (4).** A connection begins with no files, and only gets those that it reads. No two
-  of its waiting jobs name the same file, and a waiting job's file is never replaced or given to
-  another. A file is used by one job at most. A file's name is all that says whose it is, so there's
-  one overlap that no server could see (under "The protocol").
+  of its waiting jobs name the same file. A new file never replaces a waiting job's file, and a whole
+  job takes only its own files out of those that wait. A file's name is all that says whose it is, so
+  a spare copy can still end up in the next job (see "The protocol").
 - **An acknowledged job is saved (5).** A job's last file isn't acknowledged until the store has
   confirmed the save, and a failure is never answered as a success. That save makes this job the next
   chapter of the queue that the connection named, with its files, title, owner and host. It changes
@@ -152,16 +157,16 @@ Proved:
 - **A chapter stays (5).** No saved chapter is changed or removed. A book's count never falls, and
   its saved chapters are exactly those from 1 to that count. Each save is also checked for this as
   it's made, in the rows that it changes.
-- **Pages and volumes stay in their folder (6).** Each queue has a folder name of its own, which is never empty
-  and has no slash or dot. While it serves, the server writes only to the store, to the front page
-  and to the folder of the book that it's publishing. Joining those names into a path is only tested.
+- **Pages and volumes stay in their folder (6).** Each queue has a folder name of its own, which is
+  never empty and has no slash or dot. While it serves, the server writes only to the store, to the
+  front page and to the folder of the book that it's publishing. Making a path from a folder's name
+  and a file's is only tested.
 - **Placing a chapter in a volume loses none and moves none (9).** It goes at the end of the last
   volume, or begins a new one just when the limits say so. The volumes' chapters stay numbered from
-  1 with no gap or overlap. Measuring a chapter, saving the division and writing the files are only
-  tested.
-- **Sorting the front page's entries loses none and repeats none (11).** The newest comes first, and
-  ties go by name. Finding the books, their counts and their last chapters is only tested, and so is
-  writing the page.
+  1 with no gap or overlap. Measuring a chapter and saving its place are only tested.
+- **Sorting the front page's entries loses none and repeats none (11).** The one with the latest
+  time comes first, and ties go by name. Finding the books, their counts and their last chapters is
+  only tested.
 
 Checked by the compiler:
 - Pages, and a volume's XHTML, are built as `Html`, which escapes what's put into it, and package.stet
@@ -179,9 +184,11 @@ Only tested:
 - That no page links to a missing page or volume while jobs arrive, even if the power fails (8), and
   that complete contents aren't written again.
 - That each chapter reaches its volume whole (9), in older books too, and that a volume is complete
-  at every moment (10) and isn't written without need.
+  at every moment (10) and isn't written without need. But if the saved jobs are restored or begun
+  again while `books` is kept, a volume can keep its old text (see REVIEWS.md).
 - That the front page catches up with every book (11), despite several senders, a crash, a power
   failure or a full disk, that it comes back if it's deleted, and that it links to no unwritten page.
+  But it does link to pages that were deleted, until they come back (see REVIEWS.md).
 - That older books get their entries and links, with no chapter or volume written again.
 - What's in a volume, and how a long chapter is divided. test/volumes.py reads volumes with Python's
   ZIP and XML parsers. They haven't been tried in EPUBCheck or on a real e-reader.
