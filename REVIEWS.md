@@ -63,3 +63,75 @@ data file became the next job's text, and a job with an empty file was refused.
   a job, and a second server on the same data.
 
 Not tried: a browser, an e-reader, a real full disk, a power failure, or setting the clock back.
+
+## 2027-01-07, at e5e8305
+A second review of the same code, which looked where the first didn't. Three more bugs were seen with
+the built server. Each takes an unusual moment or setting, and none loses a saved job. The first
+review's two are still open.
+
+### Bugs
+**3. README.md's way of copying can leave a chapter off the e-reader for good.**
+- Input: give a book a job of 15 MB and 98 small ones. Print the 100th, and run README.md's `cp -u`
+  just as the server finishes writing the new `volume-0001.epub`. Let it catch up, print the 101st,
+  let it catch up, and run the same `cp -u` again.
+- Right answer: the reader has chapters 1–100 and 101. README.md says "It's safe to copy at any time,
+  even as jobs arrive", and that the earlier volumes needn't be copied again.
+- What it did: the reader had 1–99 and 101, in 9 of 10 runs that aimed for that moment. The second
+  `cp -u` skipped volume 1 without a word, and that volume is never written again. The server's own
+  copy was right. With `cp` slowed down, as by a slow cable, a job in the middle of the copy did it too.
+
+**4. With little memory, a job is acknowledged that can't be published, and its book stops there.**
+- Input: start with `STET_MEMORY=144M`. Print 16 MiB of lines that are each `\t\b\x80` twenty times,
+  and then `hello` to the same queue.
+- Right answer: both are chapters, or else the first isn't acknowledged. README.md says that a job
+  which the server has the memory to save is one that it has the memory to publish, as the ticket
+  for volumes asked. Rule 5 says that an acknowledged job is in the book.
+- What it did: both were acknowledged, but the contents listed neither, there was no page or volume,
+  and the book wasn't on the front page. The log said `task stopped: Memory` at each try. A restart
+  didn't help, but one with 256M did. Another book went on working.
+- Such text, in longer lines, also stopped a book with 14 MiB at 128M, and with 7 MiB at 64M. It's
+  contrived, and the range is narrow: 16 MiB wasn't acknowledged at 136M, and was published at 152M.
+  Ordinary text was published at 144M, 128M and 64M. README.md advises 512 MB for jobs of 16 MiB.
+
+**5. After the clock is set back a little, the front page puts the newest book below older ones.**
+- Input: print to `a`, and set the server's clock back 30 s. Then print to `b`, `c` and `d`, 5 s apart.
+  (Only the server's own process was given the other time.)
+- Right answer: `d`, `c`, `b`. The book that was printed to last comes first, "however small the
+  difference". The clock ran forward through all three jobs, so they aren't a tie.
+- What it did: `b`, `c`, `d`, and the same after a restart. With a step of 2 s or of 2 minutes, those
+  three were in the right order.
+
+### For the owner to decide
+- **Should one LF stop CR from ending a file's lines?** `Qty\r      100\r      100\r      100\r\n` reads
+  as the one line `Qty   100`. That follows README.md, but if a sender ends its lines with CR and adds
+  a last LF, rows are merged or vanish with no warning.
+- **Should printers' escape sequences be dropped whole?** Only the ESC is, so their digits can join a
+  figure. Epson's double width, `\x1bW1200\x1bW0`, prints 200 but reads `W1200W0`.
+- **Should UTF-16 with a byte order mark be read, or refused?** `Total 100 €` reads `ÿþTotal 100 ¬`.
+  NOTES.md says that a byte order mark is dropped, but only UTF-8's is.
+- **Should a job that's left incomplete get a line in the log?** If the control file names `dfA` and
+  the data comes as `DFA`, everything is acknowledged, so the sender deletes its copy. There's no
+  chapter, and by rule 3 no trace, so such a sender would lose every report unnoticed.
+- **Should the front page's order go by the clock?** A book that was printed to while the clock was
+  ten years fast stayed above one that was printed to after it was put right. It would stay there
+  until its own next job.
+
+### What else was tried, and held
+- A clock set back 30 s, an hour or a year, with a book's update waiting, and then a power failure, a
+  shutdown or a full disk. Every book caught up. These were simulated, in tests that aren't committed.
+- 3,000 jobs of random bytes and controls with random titles, every Unicode character, and long runs of
+  characters that are escaped. Each volume's XML parsed, had its pages' headings and text, and had no
+  document over 256 KiB.
+- One book of 100,000 chapters with the longest titles, at 512M. It caught up in under three minutes,
+  a further job was listed in a second, no link in its contents was dead, and the 100,001st was refused.
+- 200 jobs of 16 MiB at 512M, and 100 at 256M, each followed by a restart. Also five senders of such
+  jobs at once at 512M, where 3 of 50 were reset, as NOTES.md allows, and the rest were published.
+- Each file of a small store cut short, emptied, deleted or changed by a bit. The server either kept
+  every chapter or exited with 4. A changed byte in an older saved job was noticed and logged, and
+  jobs for that book were then reset.
+- Six kills and restarts around a 94 MB page and volume, which left no temporary file in the end.
+- Silences of 290 s and 310 s, and a job that took 400 s, in real time.
+- A half-closed connection, a missing or extra end mark, 256 files in either order, 64 waiting jobs,
+  text that looks like commands or HTTP, and odd or nested data folders.
+
+Not tried: a browser, an e-reader, a real `lpr`, or a real full disk or power failure.
