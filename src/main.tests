@@ -1,8 +1,8 @@
 // These tests run the real main on a simulated network, disk and clock.
 import server/scenarios {
-  checkpoint, close, count_writes_containing, kill, power_loss, send_sigterm, set_disk_fault, start,
-  write_bytes, read_file, read_file_bytes, remove_file, run_command, wait, write_bytes_until,
-  write_file,
+  checkpoint, close, count_writes_containing, kill, main_host, power_loss, send_sigterm,
+  set_disk_fault, start, write_bytes, read_file, read_file_bytes, remove_file, run_command, wait,
+  write_bytes_until, write_file,
 }
 import server/rules
 import ./control { Control }
@@ -867,6 +867,94 @@ test "a front page that a full disk held up is written once there's room" {
     set_disk_fault(:ok)
     wait(1m)
     expect read_front_page() == [("lp", 1, "one")]
+  })
+}
+
+// ## Restoring the saved jobs
+
+// The data folder is `books`, and the saved jobs, which are everything else.
+type Half = saved_jobs | books_folder
+type Files = Map<Text, List<u8>>
+
+fn Half.has(self, path: Str) -> Bool { path.starts_with("data/books/") == (self is :books_folder) }
+
+fn copy_of(half: Half) -> Files {
+  var files = main_host().edit_disk(disk => copy disk.files)
+  files.retain((path, _) => half.has(path))
+  files
+}
+
+// With no files, this deletes that half.
+fn put_back(half: Half, files: Files) {
+  for path, _ in copy_of(half) { remove_file(path) }
+  for path, bytes in files { write_file(path, bytes) }
+}
+
+fn while_stopped<R>(work: fn() -> R) -> R {
+  send_sigterm()
+  answer = work()
+  start([])
+  answer
+}
+
+// Counts the writes of pages and volumes.
+fn book_writes() -> (Int, Int) {
+  (count_writes_containing("<!doctype"), count_writes_containing(", volume"))
+}
+
+fn expect_idle_restart() {
+  written = book_writes()
+  while_stopped(() => {})
+  wait(1m)
+  expect book_writes() == written
+}
+
+test "after a restore, a volume that fills up again has the new chapter and not the old" {
+  set_time_limit(120s)
+  with_server(() => {
+    print_many(99)
+    wait(1m)
+    backup = while_stopped(() => copy_of(:saved_jobs))
+    expect print("Monday", "OLD") and read_book().size == 100
+    id = read_volumes()[0].id
+
+    while_stopped(() => put_back(:saved_jobs, backup))
+    expect print("Tuesday", "NEW") and print("Wednesday", "more") and read_book().size == 101
+    expect volume_ranges() == [(1, 100), (101, 101)]
+    first = read_volumes()[0]
+    expect first.entries[99].starts_with("100. Tuesday,") and first.sheets()[99] == "NEW\n"
+    expect first.id == id
+    expect_idle_restart()
+  })
+}
+
+test "a book that's begun again has just its new text, and a new identifier" {
+  with_server(() => {
+    expect print("report", "OLD") and read_book().size == 1
+    id = read_volumes()[0].id
+
+    while_stopped(() => put_back(:saved_jobs, Map()))
+    expect print("report", "NEW") and read_book() == [("report", "NEW")]
+    expect read_volumes().map(it => it.sheets()) == [["NEW\n"]] and read_volumes()[0].id != id
+  })
+}
+
+test "the start after a restore mends the contents and the volume, and keeps what's left over" {
+  set_time_limit(120s)
+  with_server(() => {
+    print_many(2)
+    wait(1m)
+    backup = while_stopped(() => copy_of(:saved_jobs))
+    print_many(100)
+    wait(1m)
+    earlier = copy_of(:books_folder)
+
+    while_stopped(() => put_back(:saved_jobs, backup))
+    expect read_book().size == 2 and page("lp/index.html").count(".epub") == 1
+    expect volume_ranges()[0] == (1, 2) and not page("lp/chapter-0002.html").contains("Next")
+    for path in page_files(102)[3..].map(file => "data/books/lp/{file}") + [volume_path(2)] {
+      expect read_file_bytes(path) == some(earlier[path])
+    }
   })
 }
 
