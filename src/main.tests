@@ -958,6 +958,56 @@ test "the start after a restore mends the contents and the volume, and keeps wha
   })
 }
 
+// Checks all that a reader can reach of the book `lp`, which should have these titles and texts.
+fn expect_whole_book(chapters: [(Text, Text)]) {
+  expect read_book() == chapters
+  files = page_files(chapters.size)
+  for number in 1..=chapters.size {
+    neighbors = [0, number - 1, number + 1].filter(i => i < files.size).map(i => copy files[i])
+    expect links_of(files[number]) == some(Set.of(neighbors))
+    expect page("lp/{files[number]}").contains("<h1>{number}. {chapters[number - 1].0}</h1>")
+  }
+
+  volumes = read_volumes()[..page("lp/index.html").count(".epub")]
+  expect volumes.flat_map(it => it.sheets()) == chapters.map(it => "{it.1}\n")
+  expect volumes.flat_map(it => it.entries.map(entry => between(entry, ". ", ",")))
+    == chapters.map(it => copy it.0)
+}
+
+data Backup { chapters: List<(Text, Text)> = [], jobs: Files = Map(), books: Files = Map() }
+
+// The server runs three times. Its saved jobs and its books may each be those that any earlier run
+// left, or none. The texts are all of one size, and are printed in the same minute.
+test "whichever copies are put back, a book has just its saved jobs" {
+  set_time_limit(120s)
+  runs = [
+    (0, 0, "Sales"),
+    (each(0..2), each(0..2), each("", "Sales", "Stock", "Sales Sales")),
+    (each(0..3), each(0..3), each("", "Sales")),
+  ]
+  with_server(() => {
+    var backups: List<Backup> = [Backup {}]
+    send_sigterm()
+    for run, (jobs_from, books_from, titles) in runs {
+      put_back(:saved_jobs, backups[jobs_from].jobs)
+      put_back(:books_folder, backups[books_from].books)
+      start([])
+
+      var chapters = backups[jobs_from].chapters
+      for title in titles.words() {
+        text = "text {run}.{chapters.size}"
+        expect print(title, text)
+        chapters.push((title, text))
+      }
+
+      if not chapters.is_empty() { expect_whole_book(chapters) }
+      expect read_front_page().map(it => it.1).sum() == chapters.size
+      send_sigterm()
+      backups.push(Backup { chapters, jobs: copy_of(:saved_jobs), books: copy_of(:books_folder) })
+    }
+  })
+}
+
 // ## The server against a plain model
 
 // One queue's name begins the other's, and with two file names, jobs often overlap.
