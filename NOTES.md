@@ -23,6 +23,8 @@ None.
 11. Once jobs stop arriving and the server has caught up, the front page lists every book once, with
     its true count and last chapter, even after a crash or a full disk.
 12. The front page is as private as the books.
+13. Once the server has caught up, every saved job is in its book's contents, its page and its
+    volume, with its own text.
 
 ## Other rules
 - A queue's name is 1 to 64 printable ASCII characters with no spaces, and case is ignored. In its
@@ -53,8 +55,8 @@ None.
   never links to a page that's still to be written. No sender waits for it.
 - A front page that was deleted comes back with the next chapter of any book, or at the next start.
   It's only written if it would change.
-- At each start, a book whose contents lack `All books`, or were deleted, is brought up to date. Only
-  its contents, and any pages or volumes that it lacks, are written.
+- At each start, a book whose contents or volumes are missing or wrong is brought up to date. A page
+  is only written if it would change.
 - A page is made from its saved job each time that it's written, so an older chapter may then follow
   newer rules for reading text. Its saved job, title, owner and host don't change.
 - A volume is an EPUB 3 with EPUB 2's table of contents too. Its title is like `reports, volume 2`,
@@ -68,8 +70,9 @@ None.
   So if the first sheet only fits without the heading, the heading has a page to itself.
 - The contents page links to each volume, above the chapters, as `Volume 1: chapters 1–100` or
   `Volume 2: chapter 101`. Once it lists a chapter, that chapter's volume has it.
-- A volume is written only when it gains chapters or is missing, and a file that was cut short counts
-  as missing. It's made from its saved jobs, so one that has gained nothing has the same bytes.
+- A volume is written only when it gains chapters, is missing or was made from other jobs. That's
+  told by a fingerprint of its jobs in its last bytes, so a file that was cut short counts as missing.
+  It's made from its saved jobs, so one that has gained nothing has the same bytes.
 - A command's line may have 1,024 bytes, and a control file 64 KiB. A connection may have 64 control
   files, 256 data files and 16 MiB of text waiting, and may be silent for five minutes.
 - The server takes 1,000 books and 100,000 chapters in all, and then refuses jobs.

@@ -64,7 +64,18 @@ Each chapter and each sheet starts a new page, in fixed-width type. A line that'
 screen wraps, so a wide report reads best with small type, or with the reader turned sideways.
 
 A deleted volume comes back with the book's next chapter. A book from before there were volumes gets
-them when the server next starts. After that, the earlier program won't start on the same data.
+them when the server next starts, and volumes from before they had fingerprints are written again
+then, once, with the same identifiers. After that, the earlier program won't start on the same data.
+
+## Restoring the saved jobs
+The saved jobs are everything in the data folder but `books`. Copy them, put them back or delete them
+only while the server is stopped.
+
+**A restore overwrites whatever in `books` disagrees with the saved jobs.** At the next start, that's
+the front page, and each restored book's contents, pages and volumes. So the last volume loses any
+chapters that were printed after the copy was made. Later pages and volumes are left as they are, and
+so are the folders of books that are no longer saved, but they aren't listed, and each is overwritten
+when a new chapter or volume takes its name. To keep those reports, copy `books` before you start.
 
 ## The protocol
 | Command | What happens |
@@ -184,8 +195,8 @@ Only tested:
 - That no page links to a missing page or volume while jobs arrive, even if the power fails (8), and
   that complete contents aren't written again.
 - That each chapter reaches its volume whole (9), in older books too, and that a volume is complete
-  at every moment (10) and isn't written without need. But if the saved jobs are restored or begun
-  again while `books` is kept, a volume can keep its old text (see REVIEWS.md).
+  at every moment (10) and isn't written without need.
+- That a book has just its saved jobs (13), whichever copies of them and of `books` are put back.
 - That the front page catches up with every book (11), despite several senders, a crash, a power
   failure or a full disk, that it comes back if it's deleted, and that it links to no unwritten page.
   But it does link to pages that were deleted, until they come back (see REVIEWS.md).

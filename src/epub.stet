@@ -55,8 +55,10 @@ pub fn write<E>(
   add(archive.end(ending(volume)))
 }
 
-// A volume's file ends with this, so its last bytes say which chapters it has.
-pub fn ending(volume: Volume) -> Text { "Chapters {volume.first} to {volume.last}." }
+// A volume's file ends with this, so its last bytes say which jobs it was made from.
+pub fn ending(volume: Volume) -> Text {
+  "Chapters {volume.first} to {volume.last}, {volume.fingerprint}."
+}
 
 // The time tells apart the books of two servers that have a queue of the same name.
 fn identifier(queue: QueueName, number: Int, begun: Moment) -> uuid.Uuid {

@@ -8,6 +8,7 @@ import server/rules
 import ./control { Control }
 import ./reader { Opened, open_volume }
 import ./spool { Document, Job }
+import ./volumes { Volume }
 
 with scenarios
 
@@ -597,9 +598,9 @@ test "a sender doesn't wait for a volume, whose earlier copy stays whole meanwhi
   })
 }
 
-// Saves a book as the server did before there were volumes. Its name is the number of chapters.
+// Saves a book as the server did before there were volumes, if its name is the number of chapters.
+// Otherwise it leaves the book's volumes as they were saved before there were fingerprints.
 fn old_server(name: Str) -> u8 {
-  count = Size(name.to_int() else panic("it's a number"))
   saved = Job {
     control: Control { title: "old", owner: "", host: "", prints: [] },
     documents: [Document { format: :plain, contents: copy "text".bytes }],
@@ -608,8 +609,14 @@ fn old_server(name: Str) -> u8 {
   {
     with saved_state.Store = saved_state_disk.open_in(database, "data") {
       database.change(rules.no_caller(), (state, tx) => {
-        for _ in 0..count { state.add_chapter("lp", saved, tx.now) }
-        state.mark_published("lp", count)
+        if name.to_int() is some(count) {
+          for _ in 0..count { state.add_chapter("lp", saved, tx.now) }
+          state.mark_published("lp", Size(count))
+        } else {
+          for volume in state.known_volumes("lp") {
+            state.record_volume("lp", Volume { ..volume, fingerprint: "" })
+          }
+        }
       })
     }
   } catch _ {
@@ -955,6 +962,28 @@ test "the start after a restore mends the contents and the volume, and keeps wha
     for path in page_files(102)[3..].map(file => "data/books/lp/{file}") + [volume_path(2)] {
       expect read_file_bytes(path) == some(earlier[path])
     }
+  })
+}
+
+test "a volume from before there were fingerprints is written again once, and nothing else is" {
+  with_old_book(2, () => {
+    start([])
+    expect read_book().size == 2
+    whole = copy_of(:books_folder)
+
+    // A volume's ending is its ZIP comment, which has its size before it.
+    bytes = whole[volume_path(1)]
+    older = concat([bytes[..bytes.size - 84], [16, 0], "Chapters 1 to 2."])
+    expect open_volume(older).id == read_volumes()[0].id
+    send_sigterm()
+    write_file(volume_path(1), older)
+    expect run_command("", program: "forget fingerprints").exit_code == 0
+
+    (page_writes, _) = book_writes()
+    start([])
+    wait(1m)
+    expect copy_of(:books_folder) == whole and book_writes().0 == page_writes
+    expect_idle_restart()
   })
 }
 

@@ -86,11 +86,6 @@ fn front_entry(entry: Entry) -> Html {
   "<li>{name} <small>{count}, last printed {date_and_time(entry.printed)}: {last}</small></li>\n"
 }
 
-// A book's contents begin with this, so their first bytes say whether they have the link.
-pub fn contents_top(queue: QueueName) -> Html {
-  "{head(queue)}<nav><a href='../{front_file}'>All books</a></nav>\n"
-}
-
 pub fn contents<E>(
   queue: QueueName,
   volumes: [Volume],
@@ -98,7 +93,7 @@ pub fn contents<E>(
   heading_of: fn(Int) -> Heading,
   add: fn(Html) fails E,
 ) fails E {
-  add(contents_top(queue))
+  add("{head(queue)}<nav><a href='../{front_file}'>All books</a></nav>\n")
   add("<h1>{queue}</h1>\n<small>{chapter_count.with_noun("chapter", "chapters")}</small>\n")
   for volume in volumes {
     add("<p><a href='./{volume.file()}'>Volume {volume.number}: {volume.chapter_range()}</a></p>\n")

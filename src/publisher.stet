@@ -51,14 +51,12 @@ pub fn run(books: Path) {
   )
 }
 
-// A book from before there was a front page has no update waiting, and may never get another
-// chapter. That takes in those from before there were volumes.
+// While the server was stopped, the saved jobs or the books may have been replaced by another copy.
+// Such a book has no update waiting, and may never get another chapter.
 fn schedule_at_start(books: Path) {
   var queues = List<QueueName>()
   for queue in database.state().queues() {
-    // If the contents can't be read, the update writes them again, or logs why it can't.
-    is_linked = links_to_front_page(books, queue) catch _ { false }
-    if not is_linked { queues.push(queue) }
+    if not is_up_to_date(book_folder(books, queue), queue) { queues.push(queue) }
     if not tasks.yield_now() { return }
   }
 
@@ -75,10 +73,12 @@ fn schedule_at_start(books: Path) {
   }
 }
 
-fn links_to_front_page(books: Path, queue: QueueName) -> Bool {
-  top = pages.contents_top(queue)
-  file = io.open(file_path(book_folder(books, queue), pages.contents_file))
-  file.read_exact(0, top.text().size) is some(bytes) and bytes == top.text().bytes
+fn is_up_to_date(folder: Path, queue: QueueName) -> Bool {
+  chapter_count = database.state().book(queue).chapter_count
+  known = database.state().known_volumes(queue)
+  volumes.chapter_count(known) == chapter_count
+    and known.all(volume => has_volume(folder, volume))
+    and has_page(folder, pages.contents_file, add => lay_out_contents(queue, known, add))
 }
 
 fn run_updates(books: Path) {
@@ -127,13 +127,21 @@ fn publish(books: Path, queue: QueueName) -> Published {
     break
   }
 
+  // A volume is written after its pages. So where it isn't ours, they may be another job's too.
+  var in_our_volumes = Set<Int>()
+  for volume in database.state().known_volumes(queue) {
+    if not has_volume(folder, volume) { continue }
+    for number in volume.first..=volume.last { in_our_volumes.add(number) }
+  }
+
   // No page links to one that isn't there yet. Going backward, with the contents last, sees to the
   // links that lead on. A link that leads back needs a draft there, which links to no chapter.
-  if not present.has(pages.contents_file) { save_contents(folder, queue, [], 0) }
+  if not present.has(pages.contents_file) { save_contents(folder, queue, []) }
   for number in reverse 1..=book.chapter_count {
     // The chapter that used to be the last one is written again if it needs a link to the next.
     is_finished = number < book.published_count or book.published_count == book.chapter_count
-    if is_finished and present.has(pages.chapter_file(number)) { continue }
+    is_ours = present.has(pages.chapter_file(number)) and in_our_volumes.has(number)
+    if is_finished and is_ours { continue }
     links = pages.Links { previous: number > 1, next: number < book.chapter_count }
     if links.previous and not present.has(pages.chapter_file(number - 1)) {
       save_chapter(folder, queue, number - 1, pages.Links { previous: false, next: false })
@@ -145,33 +153,54 @@ fn publish(books: Path, queue: QueueName) -> Published {
   // These come before the contents too, so a chapter that's listed there is in its volume.
   divided = divide_into_volumes(queue, book.chapter_count)
   for volume in divided {
-    if not is_written(folder, volume) { save_volume(folder, queue, volume) }
+    if not has_volume(folder, volume) { save_volume(folder, queue, volume) }
   }
 
-  save_contents(folder, queue, divided, book.chapter_count)
+  save_contents(folder, queue, divided)
   Published { chapter_count: book.chapter_count, volumes: divided }
 }
 
-// That only depends on the chapters' sizes, so a try that's begun again divides them the same way.
+// That only depends on the saved chapters, so a try that's begun again divides them the same way.
 fn divide_into_volumes(queue: QueueName, chapter_count: Size) -> List<Volume> {
-  var divided = database.state().volumes_of(queue)
+  var divided = database.state().known_volumes(queue)
   for number in volumes.chapter_count(divided) + 1..=chapter_count {
-    text_size = store.read_state(database.state(), state => state.text_size(queue, number))
-    volumes.place_next(edit divided, text_size)
+    earlier = copy divided.last()?.fingerprint else ""
+    (text_size, fingerprint) =
+      store.read_state(database.state(), state => state.measure(queue, number, earlier))
+    volumes.place_next(edit divided, text_size, fingerprint)
   }
 
   divided
 }
 
-// This asks the file and not the store, which knows nothing of what a try that failed has written.
-fn is_written(folder: Path, volume: Volume) -> Bool {
-  path = file_path(folder, volume.file())
-  if not io.exists(path) { return false }
+// This and `has_page` ask the file and not the store, which knows nothing of a restore or of what a
+// try that failed has written. A file that can't be read is written again, or the log says why not.
+fn has_volume(folder: Path, volume: Volume) -> Bool {
+  {
+    file = io.open(file_path(folder, volume.file()))
+    ending = epub.ending(volume)
+    start = Size.of(file.size() - ending.size) else return false
+    file.read_exact(start, ending.size) is some(bytes) and bytes == ending.bytes
+  } catch _ {
+    false
+  }
+}
 
-  file = io.open(path)
-  ending = epub.ending(volume)
-  start = Size.of(file.size() - ending.size) else return false
-  file.read_exact(start, ending.size) is some(bytes) and bytes == ending.bytes
+fn has_page(folder: Path, file: Str, lay_out: fn(fn(Html) fails io.Error) fails io.Error) -> Bool {
+  path = file_path(folder, file)
+  {
+    var saved = io.reader(path)
+    lay_out(piece => {
+      _ = saved.fill(piece.text().size)
+      if not saved.buffered().starts_with(piece.text()) { fail io.error(path, :invalid) }
+      saved.skip(piece.text().size)
+      if not tasks.yield_now() { fail io.error(path, :canceled) }
+    })
+
+    saved.fill(1) == 0
+  } catch _ {
+    false
+  }
 }
 
 fn save_volume(folder: Path, queue: QueueName, volume: Volume) {
@@ -185,16 +214,13 @@ fn save_volume(folder: Path, queue: QueueName, volume: Volume) {
   })
 }
 
-fn save_contents(folder: Path, queue: QueueName, divided: [Volume], chapter_count: Size) {
-  save_page(folder, pages.contents_file, add => {
-    pages.contents(
-      queue,
-      divided,
-      chapter_count,
-      number => database.state().heading(queue, number),
-      add,
-    )
-  })
+fn save_contents(folder: Path, queue: QueueName, divided: [Volume]) {
+  save_page(folder, pages.contents_file, add => lay_out_contents(queue, divided, add))
+}
+
+fn lay_out_contents(queue: QueueName, divided: [Volume], add: fn(Html) fails io.Error) {
+  chapter_count = volumes.chapter_count(divided)
+  pages.contents(queue, divided, chapter_count, it => database.state().heading(queue, it), add)
 }
 
 fn save_chapter(folder: Path, queue: QueueName, number: Int, links: pages.Links) {
@@ -211,6 +237,7 @@ fn typeset_chapter(queue: QueueName, number: Int) -> List<Frozen<Text>> {
 }
 
 fn save_page(folder: Path, file: Str, lay_out: fn(fn(Html) fails io.Error) fails io.Error) {
+  if has_page(folder, file, lay_out) { return }
   save_file(folder, file, add => lay_out(piece => add(piece.text())))
 }
 

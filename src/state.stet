@@ -1,4 +1,6 @@
 // The saved books, and the rules that every change to them has to follow.
+import codec
+import sha256
 import server/saved_state
 import server/store
 import ./protocol { QueueName }
@@ -145,14 +147,32 @@ pub fn State.documents(self, queue: QueueName, number: Int) -> List<Document> {
   body.documents
 }
 
-// A file that was named several times was only saved once, so it counts once.
-pub fn State.text_size(self, queue: QueueName, number: Int) -> Size {
-  @bodies.read((queue, number), body => body.documents.sum(it => it.contents.size))
-    else panic("the book has this chapter")
+// Returns the size of a chapter's text, and the fingerprint of its book up to there, given the one
+// up to the chapter before. After a restore, that tells it from another job of the same number.
+pub fn State.measure(self, queue: QueueName, number: Int, earlier: Str) -> (Size, Text) {
+  heading = @heading(queue, number)
+  var hash = sha256.Sha256()
+
+  // None of these can have a line break in it.
+  hash.add("{earlier}\n{queue}\n{heading.title}\n{heading.owner}\n{heading.host}\n")
+  hash.add("{heading.received.micros()}\n")
+
+  // A file that was named several times was only saved once, so it counts once.
+  documents = @documents(queue, number)
+  for document in documents {
+    hash.add("{document.format.name} {document.contents.size}\n")
+    hash.add(document.contents)
+  }
+
+  (documents.sum(it => it.contents.size), codec.hex(hash.digest()))
 }
 
-pub fn State.volumes_of(self, queue: QueueName) -> List<Volume> {
-  @volumes.all().under(queue).values()
+fn State.volumes_of(self, queue: QueueName) -> List<Volume> { @volumes.all().under(queue).values() }
+
+// An older book's volumes can't be told from those of other jobs, so they're all made again.
+pub fn State.known_volumes(self, queue: QueueName) -> List<Volume> {
+  recorded = @volumes_of(queue)
+  if recorded.any(volume => volume.fingerprint.is_empty()) { [] } else { recorded }
 }
 
 // Only counts the chapters that have been published, so that the front page can link to them.

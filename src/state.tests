@@ -40,6 +40,30 @@ test "a book is listed with the chapters that have been published, even if pages
   expect state.listed_books() == [("lp", 2)]
 }
 
+// A clock that's been set back can give two jobs the very same time.
+test "a fingerprint changes with anything that a volume shows, and with the chapters before" {
+  one = job("one")
+  control = one.control
+  others = [
+    Job { ..one, control: Control { ..control, title: "two" } },
+    Job { ..one, control: Control { ..control, owner: "bob" } },
+    Job { ..one, control: Control { ..control, host: "pdp" } },
+    Job { ..one, documents: job("two").documents },
+    Job { ..one, documents: job("o").documents + job("ne").documents },
+    Job { ..one, documents: [Document { ..one.documents[0], format: :fortran }] },
+  ]
+
+  var state = State {}
+  for saved in others[..] + [one, one] { state.add_chapter("lp", saved, Moment.epoch()) }
+  state.add_chapter("lp", one, Moment.epoch() + 1us)
+  state.add_chapter("other", one, Moment.epoch())
+  expect state.measure("lp", 7, "") == state.measure("lp", 8, "")
+
+  all = [1, 2, 3, 4, 5, 6, 7, 9].map(number => state.measure("lp", number, ""))
+    + [state.measure("other", 1, ""), state.measure("lp", 7, "earlier")]
+  expect Set.of(all).size == all.size and all.all(((text_size, _)) => text_size == 3)
+}
+
 test "a chapter can't be changed or removed" {
   rule = some("a chapter is never changed or removed")
   expect broken_by(state => state.headings.put(("lp", 1), heading)) == rule

@@ -4,7 +4,9 @@ const max_chapters = 100
 const max_text_size = 16 << 20
 
 // It has the chapters from `first` to `last`, whose data files came to `text_size` bytes as sent.
-pub data Volume { number: Int, first: Int, last: Int, text_size: Size }
+// `fingerprint` is that of the book's jobs up to `last`, or is empty if the volume is from before
+// there were any.
+pub data Volume { number: Int, first: Int, last: Int, text_size: Size, fingerprint: Text = "" }
 
 pub fn Volume.file(self) -> Text { "volume-{@number.zero_pad(4)}.epub" }
 
@@ -30,7 +32,7 @@ spec fn are_within_limits(volumes: [Volume]) -> Bool {
 }
 
 // Puts a book's next chapter into a volume.
-pub fn place_next(edit volumes: List<Volume>, text_size: Size) {
+pub fn place_next(edit volumes: List<Volume>, text_size: Size, fingerprint: Str) {
   // It begins a volume just when the last is full or would get too large, and is counted there.
   claim match (old volumes).last() {
     some(open) if open.last - open.first + 1 < 100 and open.text_size + text_size <= 16_777_216 =>
@@ -55,9 +57,16 @@ pub fn place_next(edit volumes: List<Volume>, text_size: Size) {
       ..open,
       last: number,
       text_size: open.text_size + text_size,
+      fingerprint,
     }
   } else {
-    volumes.push(Volume { number: volumes.size + 1, first: number, last: number, text_size })
+    volumes.push(Volume {
+      number: volumes.size + 1,
+      first: number,
+      last: number,
+      text_size,
+      fingerprint,
+    })
   }
 }
 

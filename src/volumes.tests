@@ -1,6 +1,6 @@
 fn ranges_for(sizes: [Size]) -> List<Text> {
   var volumes = List<Volume>()
-  for size in sizes { place_next(edit volumes, size) }
+  for size in sizes { place_next(edit volumes, size, "") }
   volumes.map(volume => volume.chapter_range())
 }
 
