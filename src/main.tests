@@ -1037,6 +1037,73 @@ test "whichever copies are put back, a book has just its saved jobs" {
   })
 }
 
+// ## Deleted books
+
+fn dead_front_links() -> List<Text> {
+  links = (read_file(front_path) else "").split_text("href='./")[1..].map(it => copy it.cut('\'').0)
+  links.filter(link => read_file("data/books/{link}") is none)
+}
+
+// Runs `scene`, and checks each front page that's written meanwhile.
+fn watch_front_page(book_count: Size, scene: concurrent fn()) {
+  earlier = read_file(front_path)
+  set_disk_fault(:slow(100ms))  // Each page has to be synced, so it takes longer than that.
+  tasks.cancel_when(scene, () => {
+    while read_file(front_path) == earlier {
+      if tasks.sleep(50ms) is not :woke { return }
+    }
+
+    loop {
+      expect dead_front_links() == [] and page("index.html").count("<li>") == book_count
+      if tasks.sleep(50ms) is not :woke { return }
+    }
+  })
+}
+
+test "24 deleted books come back after one job or a start, with no dead link meanwhile" {
+  set_time_limit(120s)
+  is_stopped = each(false, true)
+  queues = List.filled_by(24, i => "q{i}")
+  with_server(() => {
+    for queue in queues { expect print("first", "text", queue) }
+    expect read_front_page().size == 24
+    if is_stopped { send_sigterm() }
+    put_back(:books_folder, Map())
+
+    watch_front_page(24, () => {
+      if is_stopped { start([]) } else { expect print("second", "text", "q7") }
+      wait(30s)
+    })
+
+    expect read_front_page().size == 24 and page("index.html").count("<a href") == 48
+    for queue in queues {
+      count = if queue == "q7" and not is_stopped { 2 } else { 1 }
+      expect read_book(queue).size == count and volume_ranges(queue) == [(1, count)]
+    }
+  })
+}
+
+test "an older copy of the books is brought up to date at the next start" {
+  with_server(() => {
+    expect print("a", "one") and print("b", "two") and read_book().size == 2
+    older = copy_of(:books_folder)
+    expect print("c", "three") and read_book().size == 3
+
+    while_stopped(() => put_back(:books_folder, older))
+    expect_whole_book([("a", "one"), ("b", "two"), ("c", "three")])
+    expect read_front_page() == [("lp", 3, "c")]
+    expect page("index.html").contains("'./lp/chapter-0003.html'>c</a>")
+  })
+}
+
+test "a deleted last chapter comes back at the next start" {
+  with_server(() => {
+    expect print("a", "one") and print("b", "two") and read_book().size == 2
+    while_stopped(() => remove_file("data/books/lp/chapter-0002.html"))
+    expect_whole_book([("a", "one"), ("b", "two")])
+  })
+}
+
 // ## The server against a plain model
 
 // One queue's name begins the other's, and with two file names, jobs often overlap.
