@@ -1104,6 +1104,83 @@ test "a deleted last chapter comes back at the next start" {
   })
 }
 
+fn files_of_lp() -> Files {
+  var files = copy_of(:books_folder)
+  files.retain((path, _) => path.starts_with("data/books/lp/"))
+  files
+}
+
+test "whichever of a book's files are deleted, they come back, and no new link leads to one" {
+  set_time_limit(120s)
+  deleted = ["index.html", "chapter-0001.html", "chapter-0002.html", "volume-0001.epub"].filter(
+    _ => each(false, true)
+  )
+  (is_stopped, is_front_deleted) = (each(false, true), each(false, true))
+  with_server(() => {
+    expect print("a", "one") and print("b", "two") and print("c", "three", "other")
+    expect read_front_page().size == 2
+    whole = files_of_lp()
+    if is_stopped { send_sigterm() }
+    for file in deleted { remove_file("data/books/lp/{file}") }
+    if is_front_deleted { remove_file(front_path) }
+
+    watch_front_page(2, () => {
+      if is_stopped { start([]) } else { expect print("d", "four", "other") }
+      wait(10s)
+    })
+
+    if is_stopped or deleted.has("index.html") or deleted.has("chapter-0002.html") {
+      expect files_of_lp() == whole
+    }
+
+    expect dead_front_links() == [] and page("index.html").count("<a href") == 4
+  })
+}
+
+// A copy may have been cut short, or a server with other saved jobs stopped before the volume.
+test "whatever else a page is replaced by, the next start puts it back and writes nothing more" {
+  set_time_limit(120s)
+  path = "data/books/lp/{page_files(2)[each(0..3)]}"
+  change = each(0..5)
+  with_server(() => {
+    expect print("Sales", "one") and print("Sales", "two") and read_front_page().size == 1
+    whole = files_of_lp()
+    right = whole[path].utf8_lossy()
+    wrong = [
+      right.replace("Sales", "Stock"),
+      right.replace("by ann", "by bob"),
+      right.replace("chapter-000", "chapter-100"),
+      right[..right.size - 1],
+      "",
+    ]
+
+    send_sigterm()
+    write_file(path, wrong[change])
+    (page_writes, volume_writes) = book_writes()
+    start([])
+    wait(10s)
+    expect files_of_lp() == whole and book_writes() == (page_writes + 1, volume_writes)
+  })
+}
+
+test "a book that can't come back keeps a plain entry, and doesn't hold up the others" {
+  with_server(() => {
+    expect print("one", "text", "stuck") and print("two", "text") and read_front_page().size == 2
+    for path, _ in files_of_lp() { remove_file(path) }
+    main_host().edit_disk(disk => disk.denied.push("data/books/stuck"))
+
+    expect print("three", "text", "stuck")
+    wait(1m)
+    expect read_book() == [("two", "text")] and dead_front_links() == []
+    expect page("index.html").contains("<li>stuck <small>1 chapter, ")
+    expect page("index.html").contains(" UTC: one</small>")
+
+    main_host().edit_disk(disk => disk.denied.clear())
+    wait(1m)
+    expect read_front_page() == [("stuck", 2, "three"), ("lp", 1, "two")]
+  })
+}
+
 // ## The server against a plain model
 
 // One queue's name begins the other's, and with two file names, jobs often overlap.
