@@ -25,6 +25,7 @@ None.
 12. The front page is as private as the books.
 13. Once the server has caught up, every saved job is in its book's contents, its page and its
     volume, with its own text.
+14. The server never writes a front page that links to a page that was already missing.
 
 ## Other rules
 - A queue's name is 1 to 64 printable ASCII characters with no spaces, and case is ignored. In its
@@ -42,8 +43,7 @@ None.
 - Control characters that move neither the paper nor the carriage are dropped, and so are blank
   pages, and blank lines at the top and bottom of a page.
 - Pages are written just after a job is acknowledged, or at the next start if the server stops first.
-  Pages that were deleted come back with the book's next chapter. The contents are written last, so
-  they wait for any backlog of that book's pages and volumes, and a restart begins the pages again.
+  The contents are written last, so they wait for any backlog of that book's pages and volumes.
 - Until then, a new book's contents list no chapters, and nor do contents that were deleted. A page
   that's new, or is coming back, may briefly lack its Previous and Next links.
 - The front page is titled `Books`, and with no books it says "No books yet." An entry is the queue's
@@ -51,12 +51,17 @@ None.
   where the title links to that chapter. Each contents page has `All books` above its heading.
 - The book that was printed to last comes first, and exact ties go by name, in ASCII order. A
   chapter's time is kept to the microsecond, or the millisecond if it's from before the front page.
-- A book's entry is brought up to date after its contents, so it waits for the same backlog, and
-  never links to a page that's still to be written. No sender waits for it.
+- A book's entry is brought up to date after its contents, so it waits for the same backlog. No sender
+  waits for it.
 - A front page that was deleted comes back with the next chapter of any book, or at the next start.
   It's only written if it would change.
-- At each start, a book whose contents or volumes are missing or wrong is brought up to date. A page
-  is only written if it would change.
+- At each start, a book with any page or volume that's missing or wrong is brought up to date. No
+  sender waits for that, and a page is only written if it would change.
+- A chapter's page is wrong if its heading, its links or its end is. Its text is only compared if its
+  volume is missing or wrong too, so an edit in the middle of a page or a volume goes unnoticed.
+- While the server runs, a book's deleted pages and volumes come back with its next chapter. If its
+  contents or its last chapter is among them, they also come back once any other book's job has been
+  published, or has failed to be.
 - A page is made from its saved job each time that it's written, so an older chapter may then follow
   newer rules for reading text. Its saved job, title, owner and host don't change.
 - A volume is an EPUB 3 with EPUB 2's table of contents too. Its title is like `reports, volume 2`,

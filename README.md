@@ -39,7 +39,9 @@ The name leads to the book's contents, where `All books` leads back, and the tit
 chapter. The links work wherever you copy the whole `books` folder.
 
 The page is brought up to date just after a job is acknowledged. If it's deleted, it comes back with
-the next chapter of any book, or at the next start.
+the next chapter of any book, or at the next start. So does a book whose contents or last chapter is
+deleted. Meanwhile its entry stays, and a name or a title whose page is missing is plain text. Each
+start brings back every other missing page and volume too, so it's safe to delete `books`.
 
 Books from before there was a front page get their entries and links when the server next starts.
 Their times were only saved to the millisecond, so two that were last printed to within the same one
@@ -63,9 +65,10 @@ ones needn't be copied again. A newer copy has the same identifier, so the reade
 Each chapter and each sheet starts a new page, in fixed-width type. A line that's too wide for the
 screen wraps, so a wide report reads best with small type, or with the reader turned sideways.
 
-A deleted volume comes back with the book's next chapter. A book from before there were volumes gets
-them when the server next starts, and volumes from before they had fingerprints are written again
-then, once, with the same identifiers. After that, the earlier program won't start on the same data.
+A deleted volume comes back with the book's next chapter, or at the next start. A book from before
+there were volumes gets them at the next start, and volumes from before they had fingerprints are
+written again then, once, with the same identifiers. After that, the earlier program won't start on
+the same data.
 
 ## Restoring the saved jobs
 The saved jobs are everything in the data folder but `books`. Copy them, put them back or delete them
@@ -198,8 +201,9 @@ Only tested:
   at every moment (10) and isn't written without need.
 - That a book has just its saved jobs (13), whichever copies of them and of `books` are put back.
 - That the front page catches up with every book (11), despite several senders, a crash, a power
-  failure or a full disk, that it comes back if it's deleted, and that it links to no unwritten page.
-  But it does link to pages that were deleted, until they come back (see REVIEWS.md).
+  failure or a full disk, that it comes back if it's deleted, and that it's never written with a link
+  to a missing page (14).
+- That deleted pages and volumes come back, and that a start with nothing wrong writes none.
 - That older books get their entries and links, with no chapter or volume written again.
 - What's in a volume, and how a long chapter is divided. test/volumes.py reads volumes with Python's
   ZIP and XML parsers. They haven't been tried in EPUBCheck or on a real e-reader.

@@ -3,10 +3,13 @@
 import cores
 import error
 import io
+import tasks
 import server/jobs
 import server/saved_state { Tx }
 import ./pages
-import ./state { Listed, State, database }
+import ./protocol { QueueName }
+import ./publisher
+import ./state { State, database }
 
 // There's at most one of these, so an older page never replaces a newer one.
 data Updates {}
@@ -35,20 +38,24 @@ pub fn run(books: Path) {
 // No book's folder has this name, since it has a dot.
 fn path_in(books: Path) -> Path { "{books}/{pages.front_file}" }
 
-// Returns the books that the page now lists.
-pub fn publish(books: Path) -> List<Listed> {
+// Returns the entries that the page now has.
+pub fn publish(books: Path) -> List<pages.Entry> {
   // Nothing is made but the folder of books, and this one file in it.
   claim before io.make_folders(made) { made == books }
   claim before io.update(path: saved) { saved == path_in(books) }
   claim never uses files except [files.read, io.make_folders, io.update]
 
-  listed = database.state().listed_books()
-  page = lay_out(listed)
   if not io.exists(path_in(books)) { io.make_folders(books) }
 
-  // Unlike a save, this waits for `make_if_missing`, and leaves an unchanged page alone.
-  io.update(path_in(books), _ => copy page.bytes)
-  listed
+  // Unlike a save, this waits for `make_if_missing`, and leaves an unchanged page alone. The pages
+  // are looked for after that wait, in which they could have been deleted.
+  var entries = List<pages.Entry>()
+  io.update(path_in(books), _ => {
+    entries = find_entries(books)
+    lay_out(entries).into_bytes()
+  })
+
+  entries
 }
 
 // A book's contents link to the front page, so they can't wait for its update. This never replaces
@@ -60,22 +67,44 @@ pub fn make_if_missing(books: Path) {
 
   if io.exists(path_in(books)) { return }
   io.make_folders(books)
-  page = lay_out(database.state().listed_books())
+  page = lay_out(find_entries(books))
   io.save_new(path_in(books), page) catch io.Error { reason: :exists, .. } {}
 }
 
-// That's done on another core, so that senders don't wait for a long list.
-fn lay_out(listed: [Listed]) -> Text {
-  entries = listed.map(((queue, chapter_count)) => {
+fn find_entries(books: Path) -> List<pages.Entry> {
+  database.state().listed_books().map(((queue, chapter_count)) => {
+    _ = tasks.sleep(0s)  // Senders are served between the books.
     last = database.state().heading(queue, chapter_count)
-    pages.Entry { queue, chapter_count, title: last.title, printed: last.received }
+    pages.Entry {
+      queue,
+      chapter_count,
+      title: last.title,
+      printed: last.received,
+      has_contents: is_there(books, queue, pages.contents_file),
+      has_last_page: is_there(books, queue, pages.chapter_file(chapter_count)),
+    }
   })
+}
 
+// A folder that can't be read mustn't hold up the other books. Its own update logs what's wrong.
+fn is_there(books: Path, queue: QueueName, file: Str) -> Bool {
+  io.exists("{books}/{pages.folder_name(queue)}/{file}") catch _ { false }
+}
+
+// That's done on another core, so that senders don't wait for a long list.
+fn lay_out(entries: [pages.Entry]) -> Text {
   cores.compute(() => copy pages.front(entries).text())
     else fail error.other("the front page wasn't laid out")
 }
 
-fn finish(edit state: State, edit tx: Tx, _value: Text, listed: List<Listed>) {
+fn finish(edit state: State, edit tx: Tx, _value: Text, entries: List<pages.Entry>) {
+  // The book's update brings its pages back, and then has its entry's links written.
+  for entry in entries {
+    if not (entry.has_contents and entry.has_last_page) { publisher.schedule(edit tx, entry.queue) }
+  }
+
   // More chapters may have been published while the page was being written.
-  if state.listed_books() != listed { Updates {}.add(edit tx, owner, "") }
+  if state.listed_books() != entries.map(it => (copy it.queue, it.chapter_count)) {
+    Updates {}.add(edit tx, owner, "")
+  }
 }

@@ -55,7 +55,14 @@ pub fn folder_name(queue: QueueName) -> Text {
 }
 
 // What the front page says about a book. `title` and `printed` are its last chapter's.
-pub data Entry { queue: QueueName, chapter_count: Size, title: Text, printed: Moment }
+pub data Entry {
+  queue: QueueName,
+  chapter_count: Size,
+  title: Text,
+  printed: Moment,
+  has_contents: Bool,
+  has_last_page: Bool,
+}
 
 // With as many books as the server takes, and the longest names and titles, this is about 2 MB.
 pub fn front(entries: [Entry]) -> Html {
@@ -80,10 +87,14 @@ fn newest_first(entries: [Entry]) -> List<Entry> {
 
 fn front_entry(entry: Entry) -> Html {
   folder = folder_name(entry.queue)
-  name: Html = "<a href='./{folder}/{contents_file}'>{entry.queue}</a>"
+  name = link_if(entry.has_contents, folder, contents_file, entry.queue)
   count = entry.chapter_count.with_noun("chapter", "chapters")
-  last: Html = "<a href='./{folder}/{chapter_file(entry.chapter_count)}'>{entry.title}</a>"
+  last = link_if(entry.has_last_page, folder, chapter_file(entry.chapter_count), entry.title)
   "<li>{name} <small>{count}, last printed {date_and_time(entry.printed)}: {last}</small></li>\n"
+}
+
+fn link_if(is_there: Bool, folder: Str, file: Str, text: Str) -> Html {
+  if is_there { "<a href='./{folder}/{file}'>{text}</a>" } else { "{text}" }
 }
 
 pub fn contents<E>(
@@ -113,19 +124,16 @@ pub fn contents<E>(
 // Which of its neighbors a chapter's page links to.
 pub data Links { previous: Bool, next: Bool }
 
+pub fn Links.of(number: Int, chapter_count: Size) -> Links {
+  Links { previous: number > 1, next: number < chapter_count }
+}
+
 // `texts` has the text of each of the job's files, once it's been typeset.
 pub data Chapter { number: Int, links: Links, heading: Heading, texts: List<Frozen<Text>> }
 
 pub fn chapter<E>(queue: QueueName, shown: Chapter, add: fn(Html) fails E) fails E {
-  links = chapter_links(queue, shown.number, shown.links)
-  add(head("{shown.heading.title} – {queue}"))
-  add("""
-    {links}
-    <h1>{shown.number}. {shown.heading.title}</h1>
-    <small>{byline(shown.heading)}</small>
-    <main>
-
-    """)
+  (top, bottom) = frame(queue, shown.number, shown.links, shown.heading)
+  add(top)
 
   // Each page that the printer would have printed is one sheet, and each file begins a new one.
   for text in shown.texts {
@@ -138,7 +146,20 @@ pub fn chapter<E>(queue: QueueName, shown: Chapter, add: fn(Html) fails E) fails
     add("<p>This job printed only blank paper.</p>\n")
   }
 
-  add("</main>\n{links}\n")
+  add(bottom)
+}
+
+// Returns what a chapter's page has above and below its text.
+pub fn frame(queue: QueueName, number: Int, wanted: Links, heading: Heading) -> (Html, Html) {
+  links = chapter_links(queue, number, wanted)
+  top: Html = """
+    {head("{heading.title} – {queue}")}{links}
+    <h1>{number}. {heading.title}</h1>
+    <small>{byline(heading)}</small>
+    <main>
+
+    """
+  (top, "</main>\n{links}\n")
 }
 
 fn chapter_links(queue: QueueName, number: Int, wanted: Links) -> Html {

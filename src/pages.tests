@@ -7,6 +7,10 @@ fn heading(title: Str, owner: Str = "", host: Str = "") -> Heading {
   Heading { title, owner, host, received: noon }
 }
 
+fn entry(queue: QueueName, title: Str, printed: Moment = noon, chapter_count: Size = 1) -> Entry {
+  Entry { queue, chapter_count, title, printed, has_contents: true, has_last_page: true }
+}
+
 fn contents_of(queue: QueueName, headings: [Heading], volumes: [Volume] = []) -> Text {
   var html = ""
   contents(
@@ -38,8 +42,8 @@ test "the front page says when there are no books" {
 
 test "the front page links to each book and its last chapter" {
   expect front([
-    Entry { queue: "reports", chapter_count: 2, title: "Stock", printed: noon },
-    Entry { queue: "sys$print", chapter_count: 1, title: "Log", printed: noon + 24h + 5m },
+    entry("reports", "Stock", chapter_count: 2),
+    entry("sys$print", "Log", noon + 24h + 5m),
   ])
     .text()
     .ends_with("""
@@ -50,6 +54,17 @@ test "the front page links to each book and its last chapter" {
       </ul>
 
       """)
+}
+
+test "a name or a title whose page is missing is plain text" {
+  (has_contents, has_last_page) = (each(false, true), each(false, true))
+  name = if has_contents { "<a href='./~3c/index.html'>&lt;</a>" } else { "&lt;" }
+  title = if has_last_page { "<a href='./~3c/chapter-0001.html'>&amp;</a>" } else { "&amp;" }
+  expect front([Entry { ..entry("<", "&"), has_contents, has_last_page }])
+    .text()
+    .contains(
+      "<li>{name} <small>1 chapter, last printed 2027-01-06 at 12:00 UTC: {title}</small></li>"
+    )
 }
 
 // By their folders' names, `$` would come last, and by their escaped names, `<` would come before
@@ -65,10 +80,7 @@ test "the newest book is first, by however little, and ties go by name" {
     ("$", 0s),
     ("b2", 0s),
   ]
-  entries = books.map(((queue, late)) => {
-    Entry { queue, chapter_count: 1, title: "Sales", printed: noon + late }
-  })
-
+  entries = books.map(((queue, late)) => entry(queue, "Sales", noon + late))
   names = front(entries).text().split_text("/index.html'>")[1..].map(it => copy it.cut('<').0)
   expect names == ["z", "$", "0", "&lt;", "_", "b", "b2", "a"]
 }
@@ -125,7 +137,7 @@ test "nothing that a sender wrote becomes markup" {
   hostile = heading(attack, attack, attack)
   texts: List<Frozen<Text>> = [Frozen.of(copy attack)]
   for html in [
-    copy front([Entry { queue, chapter_count: 1, title: attack, printed: noon }]).text(),
+    copy front([entry(queue, attack)]).text(),
     contents_of(queue, [hostile]),
     page_of(queue, Chapter { number: 1, links: no_links, heading: hostile, texts }),
   ] {

@@ -37,7 +37,7 @@ const options: jobs.Options = jobs.Options {
   limits: tasks.Limits { cpu: :per_slice(1m) },
 }
 
-// Call this in each change that adds a chapter.
+// Call this in each change that adds a chapter, or that finds a book's files missing.
 pub fn schedule(edit tx: Tx, queue: QueueName) {
   if Updates {}.count_for(tx, queue) == 0 { Updates {}.add(edit tx, queue, Update { queue }) }
 }
@@ -51,20 +51,24 @@ pub fn run(books: Path) {
   )
 }
 
-// While the server was stopped, the saved jobs or the books may have been replaced by another copy.
-// Such a book has no update waiting, and may never get another chapter.
+// While the server was stopped, files may have been deleted, and the saved jobs or the books
+// replaced by another copy. Such a book has no update waiting, and may never get another chapter.
 fn schedule_at_start(books: Path) {
-  var queues = List<QueueName>()
+  change_until_saved((_, tx) => front_page.schedule(edit tx))
   for queue in database.state().queues() {
-    if not is_up_to_date(book_folder(books, queue), queue) { queues.push(queue) }
+    is_right = is_up_to_date(book_folder(books, queue), queue)
     if not tasks.yield_now() { return }
+    if is_right { continue }
+    change_until_saved((state, tx) => {
+      state.mark_in_doubt(queue, true)
+      schedule(edit tx, queue)
+    })
   }
+}
 
+fn change_until_saved(change: saved_state.Edit<State>) {
   loop {
-    database.change(rules.no_caller(), (_, tx) => {
-      for queue in queues { schedule(edit tx, queue) }
-      front_page.schedule(edit tx)
-    }) catch e {
+    database.change(rules.no_caller(), change) catch e {
       Log.line("can't start to bring the books up to date yet: {e}")
       if tasks.sleep(5s) is :woke { continue }
     }
@@ -76,19 +80,24 @@ fn schedule_at_start(books: Path) {
 fn is_up_to_date(folder: Path, queue: QueueName) -> Bool {
   chapter_count = database.state().book(queue).chapter_count
   known = database.state().known_volumes(queue)
-  volumes.chapter_count(known) == chapter_count
-    and known.all(volume => has_volume(folder, volume))
+  if volumes.chapter_count(known) != chapter_count { return false }
+  for number in 1..=chapter_count {
+    if not has_frame(folder, queue, number, pages.Links.of(number, chapter_count)) { return false }
+  }
+
+  known.all(volume => has_volume(folder, volume))
     and has_page(folder, pages.contents_file, add => lay_out_contents(queue, known, add))
 }
 
 fn run_updates(books: Path) {
-  Updates {}.run(
-    database,
-    :exact,
-    job => publish(books, job.value.queue) catch io.Error(e) { fail e.error() },
-    finish,
-    options,
-  )
+  Updates {}.run(database, :exact, job => {
+    // The front page's update finds deleted books, which mustn't wait for one that keeps failing.
+    if job.earlier_tries > 0 {
+      database.change(rules.no_caller(), (_, tx) => front_page.schedule(edit tx))
+    }
+
+    publish(books, job.value.queue) catch io.Error(e) { fail e.error() }
+  }, finish, options)
 }
 
 // Text that's put into a Path stays within one name, so these can't lead out of their folders.
@@ -96,7 +105,7 @@ fn book_folder(books: Path, queue: QueueName) -> Path { "{books}/{pages.folder_n
 fn file_path(folder: Path, file: Str) -> Path { "{folder}/{file}" }
 
 // What a book's folder has, once it's been brought up to date.
-data Published { chapter_count: Size, volumes: List<Volume> }
+data Published { chapter_count: Size, volumes: List<Volume>, has_checked_all: Bool }
 
 fn publish(books: Path, queue: QueueName) -> Published {
   // Nothing is made but this book's folder, files in it, and the front page that it links to.
@@ -119,12 +128,12 @@ fn publish(books: Path, queue: QueueName) -> Published {
   io.make_folders(folder)
   present = Set.of(io.list_names(folder))
 
-  // A page that was deleted is no longer published, or a later try could take its draft as
-  // finished.
-  for number in 1..book.published_count {
-    if present.has(pages.chapter_file(number)) { continue }
-    database.change(rules.no_caller(), (state, _) => state.mark_published(queue, number - 1))
-    break
+  // The doubt is saved, or a later try could take a deleted page's draft as finished.
+  var checks_all = book.is_in_doubt
+  for number in 1..=book.published_count {
+    if checks_all or present.has(pages.chapter_file(number)) { continue }
+    database.change(rules.no_caller(), (state, _) => state.mark_in_doubt(queue, true))
+    checks_all = true
   }
 
   // A volume is written after its pages. So where it isn't ours, they may be another job's too.
@@ -139,10 +148,12 @@ fn publish(books: Path, queue: QueueName) -> Published {
   if not present.has(pages.contents_file) { save_contents(folder, queue, []) }
   for number in reverse 1..=book.chapter_count {
     // The chapter that used to be the last one is written again if it needs a link to the next.
-    is_finished = number < book.published_count or book.published_count == book.chapter_count
-    is_ours = present.has(pages.chapter_file(number)) and in_our_volumes.has(number)
-    if is_finished and is_ours { continue }
-    links = pages.Links { previous: number > 1, next: number < book.chapter_count }
+    is_finished = number < book.published_count and not checks_all
+    links = pages.Links.of(number, book.chapter_count)
+    if in_our_volumes.has(number) and (is_finished or has_frame(folder, queue, number, links)) {
+      continue
+    }
+
     if links.previous and not present.has(pages.chapter_file(number - 1)) {
       save_chapter(folder, queue, number - 1, pages.Links { previous: false, next: false })
     }
@@ -157,7 +168,7 @@ fn publish(books: Path, queue: QueueName) -> Published {
   }
 
   save_contents(folder, queue, divided)
-  Published { chapter_count: book.chapter_count, volumes: divided }
+  Published { chapter_count: book.chapter_count, volumes: divided, has_checked_all: checks_all }
 }
 
 // That only depends on the saved chapters, so a try that's begun again divides them the same way.
@@ -173,14 +184,25 @@ fn divide_into_volumes(queue: QueueName, chapter_count: Size) -> List<Volume> {
   divided
 }
 
-// This and `has_page` ask the file and not the store, which knows nothing of a restore or of what a
-// try that failed has written. A file that can't be read is written again, or the log says why not.
+// These ask the file and not the store, which knows nothing of a restore or of what a try that
+// failed has written. A file that can't be read is written again, or the log says why not.
 fn has_volume(folder: Path, volume: Volume) -> Bool {
+  has_ends(file_path(folder, volume.file()), "", epub.ending(volume))
+}
+
+// Reading every chapter's text would make a start take as long as writing all of the books.
+fn has_frame(folder: Path, queue: QueueName, number: Int, links: pages.Links) -> Bool {
+  (top, bottom) = pages.frame(queue, number, links, database.state().heading(queue, number))
+  has_ends(file_path(folder, pages.chapter_file(number)), top.text(), bottom.text())
+}
+
+fn has_ends(path: Path, top: [u8], bottom: [u8]) -> Bool {
+  if not tasks.yield_now() { return false }
   {
-    file = io.open(file_path(folder, volume.file()))
-    ending = epub.ending(volume)
-    start = Size.of(file.size() - ending.size) else return false
-    file.read_exact(start, ending.size) is some(bytes) and bytes == ending.bytes
+    file = io.open(path)
+    bottom_at = Size.of(file.size() - bottom.size) else return false
+    file.read_exact(0, top.size) == some(top)
+      and file.read_exact(bottom_at, bottom.size) == some(bottom)
   } catch _ {
     false
   }
@@ -256,11 +278,13 @@ fn save_file<E>(folder: Path, file: Str, lay_out: fn(fn([u8]) fails io.Error) fa
 
 fn finish(edit state: State, edit tx: Tx, update: Update, published: Published) {
   state.mark_published(update.queue, published.chapter_count)
+  if published.has_checked_all { state.mark_in_doubt(update.queue, false) }
   for volume in published.volumes { state.record_volume(update.queue, volume) }
   front_page.schedule(edit tx)
 
-  // More chapters may have arrived while the pages were being written.
-  if state.book(update.queue).chapter_count > published.chapter_count {
+  // More chapters may have arrived, or a doubt arisen, while the pages were being written.
+  book = state.book(update.queue)
+  if book.chapter_count > published.chapter_count or book.is_in_doubt {
     Updates {}.add(edit tx, update.queue, update)
   }
 }

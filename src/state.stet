@@ -10,8 +10,10 @@ import ./volumes { Volume }
 const max_books = 1_000
 const max_chapters = 100_000  // in all of the books together
 
-// The first `published_count` chapters have had their pages written.
-pub data Book { chapter_count: Size = 0, published_count: Size = 0 }
+// The first `published_count` chapters have had their pages written. If the book `is_in_doubt`,
+// some of its files have since been found missing or wrong, so its update has to look at every
+// page.
+pub data Book { chapter_count: Size = 0, published_count: Size = 0, is_in_doubt: Bool = false }
 
 // What a table of contents says about a chapter.
 pub data Heading { title: Text, owner: Text, host: Text, received: Moment }
@@ -178,7 +180,8 @@ pub fn State.known_volumes(self, queue: QueueName) -> List<Volume> {
 // Only counts the chapters that have been published, so that the front page can link to them.
 pub fn State.listed_books(self) -> List<Listed> {
   @queues().filter_map(queue => {
-    // The first of these falls while deleted pages come back, and an older book has no volumes.
+    // In an older book, the first of these fell while deleted pages came back, or it has no
+    // volumes.
     count = max(@book(queue).published_count, volumes.chapter_count(@volumes_of(queue)))
     if count > 0 { some((queue, count)) } else { none }
   })
@@ -191,4 +194,8 @@ pub fn State.record_volume(edit self, queue: QueueName, volume: Volume) {
 
 pub fn State.mark_published(edit self, queue: QueueName, published_count: Size) {
   @books.put(queue, Book { ..@book(queue), published_count })
+}
+
+pub fn State.mark_in_doubt(edit self, queue: QueueName, is_in_doubt: Bool) {
+  @books.put(queue, Book { ..@book(queue), is_in_doubt })
 }
