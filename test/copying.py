@@ -1,0 +1,78 @@
+#!/usr/bin/env python3
+"""Copies volumes to an e-reader with the very commands that README.md gives."""
+import os
+import re
+import socket
+import subprocess
+import time
+from pathlib import Path
+
+PORT = int(os.environ["PORT"])
+BOOK = Path("data/books/reports")
+READER = Path("reader/reports")
+
+readme = (Path(__file__).resolve().parent.parent / "README.md").read_text(encoding="utf-8")
+section = readme.split("## Getting a book onto an e-reader\n")[1].split("\n## ")[0]
+COMMANDS = "".join(re.findall("^    (.*\n)", section, re.MULTILINE)).replace("/media/", "")
+
+
+def copy():
+    subprocess.run(["sh", "-ec", COMMANDS], check=True)
+
+
+def volumes_in(folder):
+    return {path.name: path.read_bytes() for path in folder.glob("*.epub")}
+
+
+def times_of_change():
+    return {path.name: path.stat().st_ctime_ns for path in READER.iterdir()}
+
+
+def check_one_more_copy_is_enough():
+    copy()
+    assert volumes_in(READER) == volumes_in(BOOK), "the reader's volumes aren't the server's"
+
+    earlier = times_of_change()
+    time.sleep(0.02)  # so that a write would show
+    copy()
+    assert times_of_change() == earlier, "an unchanged volume was copied again"
+
+
+def print_until(chapter_count):
+    """Prints up to this chapter, and waits for the contents to list it."""
+    contents = BOOK / "index.html"
+
+    def listed():
+        return contents.read_bytes().count(b"<li>") if contents.exists() else 0
+
+    for _ in range(chapter_count - listed()):
+        with socket.create_connection(("127.0.0.1", PORT), timeout=60) as connection:
+            for message in [b"\2reports\n", b"\x025 cfA\n", b"fdfA\n\0", b"\x034 dfA\n", b"text\0"]:
+                connection.sendall(message)
+                assert connection.recv(1) == b"\0"
+
+    deadline = time.monotonic() + 60
+    while listed() != chapter_count:
+        assert time.monotonic() < deadline, "the book wasn't published"
+        time.sleep(0.05)
+
+
+def check_slow_copy():
+    """A slow copy has the bytes of the file that it opened, and the time at which it finished."""
+    print_until(99)
+    copy()
+    print_until(100)
+    os.utime(READER / "volume-0001.epub")
+    print_until(101)
+    check_one_more_copy_is_enough()
+    assert len(volumes_in(READER)) == 2
+
+
+command = [os.environ["PROGRAM"], "--listen", f"127.0.0.1:{PORT}", "--data", "data"]
+server = subprocess.Popen(command, stdout=subprocess.PIPE)
+try:
+    assert server.stdout.readline()
+    check_slow_copy()
+finally:
+    server.kill()
+    server.wait()
