@@ -68,11 +68,26 @@ def check_slow_copy():
     assert len(volumes_in(READER)) == 2
 
 
+def check_every_earlier_copy():
+    """Whatever an earlier copy left, and whatever time the reader gave it."""
+    for name, right in volumes_in(BOOK).items():
+        written = int((BOOK / name).stat().st_mtime)
+        for left in [right, right.replace(b"text", b"next"), right[:-1], b""]:
+            for seconds_later in [-86_400, -2, 0, 1, 2, 86_400]:
+                (READER / name).write_bytes(left)
+                os.utime(READER / name, (written + seconds_later,) * 2)
+                earlier = times_of_change()
+                time.sleep(0.02)
+                check_one_more_copy_is_enough()
+                assert left != right or times_of_change() == earlier, "a right volume was copied"
+
+
 command = [os.environ["PROGRAM"], "--listen", f"127.0.0.1:{PORT}", "--data", "data"]
 server = subprocess.Popen(command, stdout=subprocess.PIPE)
 try:
     assert server.stdout.readline()
     check_slow_copy()
+    check_every_earlier_copy()
 finally:
     server.kill()
     server.wait()
