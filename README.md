@@ -52,15 +52,20 @@ A book's folder has `volume-0001.epub`, `volume-0002.epub` and so on, and its co
 each one. Plug in the reader, and copy them as the server's user, since nobody else can read them:
 
     mkdir -p /media/reader/reports
-    cp -u data/books/reports/*.epub /media/reader/reports/
+    for volume in data/books/reports/*.epub; do
+      cmp -s "$volume" "/media/reader/reports/${volume##*/}" || cp "$volume" /media/reader/reports/
+    done
 
 Every book uses the same file names, so give each its own folder. A reader that can't open EPUB from
 a cable, such as a Kindle, needs its maker's way of sending one.
 
-It's safe to copy at any time, even as jobs arrive. Chapters fill the volumes in order, and one
-begins a new volume if the last has 100 chapters, or if it would take that past 16 MiB of text. That
-counts the data files as they were sent, each once. So only the last volume grows, and the earlier
-ones needn't be copied again. A newer copy has the same identifier, so the reader knows it.
+That copies just the volumes whose bytes differ. It's safe at any time, even as jobs arrive, and once
+the server has caught up, one more run gives the reader every volume as it now is. Don't go by the
+files' times, as `cp -u` does, since a slow copy can make an old volume look like the newer one.
+
+Chapters fill the volumes in order, and one begins a new volume if the last has 100 chapters, or if it
+would take that past 16 MiB of text. That counts the data files as they were sent, each once. So only
+the last volume grows. A newer copy has the same identifier, so the reader knows it.
 
 Each chapter and each sheet starts a new page, in fixed-width type. A line that's too wide for the
 screen wraps, so a wide report reads best with small type, or with the reader turned sideways.
@@ -79,6 +84,7 @@ the front page, and each restored book's contents, pages and volumes. So the las
 chapters that were printed after the copy was made. Later pages and volumes are left as they are, and
 so are the folders of books that are no longer saved, but they aren't listed, and each is overwritten
 when a new chapter or volume takes its name. To keep those reports, copy `books` before you start.
+The commands above copy a leftover volume too, unless you delete it.
 
 ## The protocol
 | Command | What happens |
@@ -207,6 +213,8 @@ Only tested:
 - That older books get their entries and links, with no chapter or volume written again.
 - What's in a volume, and how a long chapter is divided. test/volumes.py reads volumes with Python's
   ZIP and XML parsers. They haven't been tried in EPUBCheck or on a real e-reader.
+- That the commands above leave an e-reader with the server's volumes, whatever it had before.
+  test/copying.py reads them from this file.
 - That a job which the server has the memory to save is one that it has the memory to publish.
 - The limits on sizes, files, silence, senders, books and chapters.
 - That the log names no job or queue, and that other users can't read the files, the front page
