@@ -1,6 +1,6 @@
 // These tests run the real main on a simulated network, disk and clock.
 import server/scenarios {
-  checkpoint, close, count_writes_containing, kill, main_host, power_loss, send_sigterm,
+  checkpoint, close, count_writes_containing, kill, main_host, move_clock, power_loss, send_sigterm,
   set_disk_fault, start, write_bytes, read_file, read_file_bytes, remove_file, run_command, wait,
   write_bytes_until, write_file,
 }
@@ -723,6 +723,24 @@ test "the front page has one entry for each book, and the last to be printed to 
     for link in ["reports/index.html", "reports/chapter-0003.html"] {
       expect page("index.html").contains("href='./{link}'")
     }
+  })
+}
+
+test "after the clock is set back, the last book to be printed to is still first" {
+  step = each(30s, 1h, 24h * 3_653)
+  with_server(() => {
+    expect print("one", "text", "a")
+    move_clock(-step)
+    for queue in ["b", "c", "d"] {
+      wait(5s)
+      expect print("one", "text", queue)
+    }
+
+    wait(5s)  // While the clock is behind, each update can be a second late.
+    expect read_front_page().map(it => copy it.0) == ["d", "c", "b", "a"]
+    while_stopped(() => remove_file(front_path))
+    wait(5s)
+    expect read_front_page().map(it => copy it.0) == ["d", "c", "b", "a"]
   })
 }
 
