@@ -744,6 +744,28 @@ test "after the clock is set back, the last book to be printed to is still first
   })
 }
 
+test "however the clock moves between jobs and restarts, the books are in the order of their last jobs" {
+  set_time_limit(120s)
+  queues = ["b", each("a", "c"), each("b", "d")]
+  steps = List.filled_by(2, _ => each(0s, -30s, -1h, 24h * 3_653))
+  restarts = each(false, true)
+  with_server(() => {
+    var newest_first = List<Text>()
+    for i, queue in queues {
+      if i > 0 { move_clock(steps[i - 1]) }
+      if restarts {
+        while_stopped(() => {})
+      }
+
+      expect print("report", "text", queue)
+      newest_first = [copy queue] + newest_first.filter(it => it != queue)
+    }
+
+    wait(5s)
+    expect read_front_page().map(it => copy it.0) == newest_first
+  })
+}
+
 test "no queue or title can be markup on the front page, or take its place" {
   with_server(() => {
     expect print("</a>&amp;", "text", "SYS$<b>") and print("Log", "text", "index.html")
