@@ -26,6 +26,7 @@ None.
 13. Once the server has caught up, every saved job is in its book's contents, its page and its
     volume, with its own text.
 14. The server never writes a front page that links to a page that was already missing.
+15. The book that I printed to last comes first, whatever the clock says.
 
 ## Other rules
 - A queue's name is 1 to 64 printable ASCII characters with no spaces, and case is ignored. In its
@@ -49,8 +50,10 @@ None.
 - The front page is titled `Books`, and with no books it says "No books yet." An entry is the queue's
   name, which links to its contents, over `2 chapters, last printed 2027-01-06 at 14:35 UTC: Stock`,
   where the title links to that chapter. Each contents page has `All books` above its heading.
-- The book that was printed to last comes first, and exact ties go by name, in ASCII order. A
-  chapter's time is kept to the microsecond, or the millisecond if it's from before the front page.
+- The entries are in the order that their last chapters' jobs were completed, latest first. Books with
+  no job since that order was first saved come below the rest, by their times and then by name, in
+  ASCII order. A time is kept to the microsecond, or the millisecond if it's from before the front page.
+- Just after the clock is set back, a book's pages and its entry can be some ten seconds late.
 - A book's entry is brought up to date after its contents, so it waits for the same backlog. No sender
   waits for it.
 - A front page that was deleted comes back with the next chapter of any book, or at the next start.

@@ -44,8 +44,8 @@ deleted. Meanwhile its entry stays, and a name or a title whose page is missing 
 start brings back every other missing page and volume too, so it's safe to delete `books`.
 
 Books from before there was a front page get their entries and links when the server next starts.
-Their times were only saved to the millisecond, so two that were last printed to within the same one
-are tied, and go by name.
+The order is that of the jobs, whatever the clock said, so the times may not be in order. Books whose
+last jobs were saved by an earlier program come below the rest, and go by their times, then by name.
 
 ## Getting a book onto an e-reader
 A book's folder has `volume-0001.epub`, `volume-0002.epub` and so on, and its contents page links to
@@ -184,9 +184,11 @@ Proved:
 - **Placing a chapter in a volume loses none and moves none (9).** It goes at the end of the last
   volume, or begins a new one just when the limits say so. The volumes' chapters stay numbered from
   1 with no gap or overlap. Measuring a chapter and saving its place are only tested.
-- **Sorting the front page's entries loses none and repeats none (11).** The one with the latest
-  time comes first, and ties go by name. Finding the books, their counts and their last chapters is
-  only tested.
+- **A new chapter comes after all of the others, whatever the clock says (15).** Each is saved with a
+  turn, which is higher than that of every earlier chapter in any book.
+- **Sorting the front page's entries loses none and repeats none (11).** The one with the highest
+  turn comes first. Older books, which have none, go by time and then by name. Finding the books,
+  their counts, their last chapters and those chapters' turns is only tested.
 
 Checked by the compiler:
 - Pages, and a volume's XHTML, are built as `Html`, which escapes what's put into it, and package.stet

@@ -80,6 +80,7 @@ fn find_entries(books: Path) -> List<pages.Entry> {
       chapter_count,
       title: last.title,
       printed: last.received,
+      turn: last.turn,
       has_contents: is_there(books, queue, pages.contents_file),
       has_last_page: is_there(books, queue, pages.chapter_file(chapter_count)),
     }

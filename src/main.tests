@@ -761,8 +761,29 @@ test "however the clock moves between jobs and restarts, the books are in the or
       newest_first = [copy queue] + newest_first.filter(it => it != queue)
     }
 
-    wait(5s)
+    wait(15s)  // An update that was waiting when the clock went back is some ten seconds late.
     expect read_front_page().map(it => copy it.0) == newest_first
+  })
+}
+
+test "updates that are waiting when the clock is set back still happen" {
+  (step, restarts, is_full) = (each(1h, 24h * 3_653), each(false, true), each(false, true))
+  with_server(() => {
+    set_disk_fault(:slow(300ms))
+    for queue in ["a", "b", "c"] { expect print("report", "text", queue) }
+    if is_full {
+      set_disk_fault(:full)
+      wait(20s)
+    }
+
+    if restarts { kill() }
+    move_clock(-step)
+    set_disk_fault(:ok)
+    if restarts { start([]) }
+    wait(2s)
+    expect print("report", "text", "d")
+    wait(1m)
+    expect read_front_page().map(it => copy it.0) == ["d", "c", "b", "a"]
   })
 }
 

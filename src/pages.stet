@@ -54,12 +54,13 @@ pub fn folder_name(queue: QueueName) -> Text {
   name
 }
 
-// What the front page says about a book. `title` and `printed` are its last chapter's.
+// What the front page says about a book. `title`, `printed` and `turn` are its last chapter's.
 pub data Entry {
   queue: QueueName,
   chapter_count: Size,
   title: Text,
   printed: Moment,
+  turn: Size,
   has_contents: Bool,
   has_last_page: Bool,
 }
@@ -75,14 +76,20 @@ pub fn front(entries: [Entry]) -> Html {
   page
 }
 
+// Two turns are only the same if both books are from before there were turns.
 fn newest_first(entries: [Entry]) -> List<Entry> {
   claim is_permutation(result, entries)
   claim every i in 1..result.size {
     (above, below) = (result[i - 1], result[i])
-    above.printed > below.printed or (above.printed == below.printed and above.queue <= below.queue)
+    if above.turn != below.turn {
+      above.turn > below.turn
+    } else {
+      above.printed > below.printed
+        or (above.printed == below.printed and above.queue <= below.queue)
+    }
   }
 
-  entries.sorted_by(entry => (-entry.printed.micros(), entry.queue[..]))
+  entries.sorted_by(entry => (-entry.turn, -entry.printed.micros(), entry.queue[..]))
 }
 
 fn front_entry(entry: Entry) -> Html {

@@ -8,7 +8,7 @@ fn heading(title: Str, owner: Str = "", host: Str = "") -> Heading {
 }
 
 fn entry(queue: QueueName, title: Str, printed: Moment = noon, chapter_count: Size = 1) -> Entry {
-  Entry { queue, chapter_count, title, printed, has_contents: true, has_last_page: true }
+  Entry { queue, chapter_count, title, printed, turn: 0, has_contents: true, has_last_page: true }
 }
 
 fn contents_of(queue: QueueName, headings: [Heading], volumes: [Volume] = []) -> Text {
@@ -69,7 +69,7 @@ test "a name or a title whose page is missing is plain text" {
 
 // By their folders' names, `$` would come last, and by their escaped names, `<` would come before
 // `0`.
-test "the newest book is first, by however little, and ties go by name" {
+test "of older books, the newest is first, by however little, and ties go by name" {
   books: List<(QueueName, Duration)> = [
     ("a", -1us),
     ("b", 0s),
@@ -83,6 +83,18 @@ test "the newest book is first, by however little, and ties go by name" {
   entries = books.map(((queue, late)) => entry(queue, "Sales", noon + late))
   names = front(entries).text().split_text("/index.html'>")[1..].map(it => copy it.cut('<').0)
   expect names == ["z", "$", "0", "&lt;", "_", "b", "b2", "a"]
+}
+
+test "a book with a turn is above the older books, and shows its own time" {
+  html = front([
+    entry("older", "Sales", noon + 24h),
+    Entry { ..entry("first", "Sales"), turn: 2 },
+    Entry { ..entry("second", "Sales", noon - 1h), turn: 3 },
+  ]).text()
+
+  names = html.split_text("/index.html'>")[1..].map(it => copy it.cut('<').0)
+  expect names == ["second", "first", "older"]
+  expect html.contains(">second</a> <small>1 chapter, last printed 2027-01-06 at 11:00 UTC")
 }
 
 test "the contents link to each chapter, and say who printed it" {

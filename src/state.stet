@@ -15,8 +15,9 @@ const max_chapters = 100_000  // in all of the books together
 // page.
 pub data Book { chapter_count: Size = 0, published_count: Size = 0, is_in_doubt: Bool = false }
 
-// What a table of contents says about a chapter.
-pub data Heading { title: Text, owner: Text, host: Text, received: Moment }
+// What a table of contents says about a chapter. `turn` counts the jobs of all of the books, since
+// a clock can't say which came last. It's 0 in a chapter from before there were turns.
+pub data Heading { title: Text, owner: Text, host: Text, received: Moment, turn: Size = 0 }
 
 // A chapter's data files are kept as they were sent, so that its page can always be made again.
 data Body { documents: List<Document> }
@@ -77,6 +78,9 @@ pub State is saved_state.Stored {
     // The rules above only look at what has changed. This is what they add up to.
     if not tx.skips_proof {
       proved require if before.counts_match() { after.counts_match() }
+      proved require if before.turns_are_counted() {
+        after.turns_are_counted() and after.new_turns_follow(before)
+      }
     }
   }
 }
@@ -92,6 +96,23 @@ spec fn State.counts_match(self) -> Bool {
 }
 
 pub proof fn counts_match_at_first() { claim State {}.counts_match() }
+
+spec fn State.turns_are_counted(self) -> Bool {
+  every key: ChapterKey { (@headings.row(key)?.turn else 0) <= @headings.size() }
+}
+
+pub proof fn turns_are_counted_at_first() { claim State {}.turns_are_counted() }
+
+// Whatever the clock says, a new chapter comes after every earlier one, in any book.
+spec fn State.new_turns_follow(self, earlier: State) -> Bool {
+  every key: ChapterKey, other: ChapterKey {
+    if @headings.row(key) is some(added)
+        and earlier.headings.row(key) is none
+        and earlier.headings.row(other) is some(older) {
+      added.turn > older.turn
+    }
+  }
+}
 
 pub fn State.queues(self) -> List<QueueName> { @books.all().keys() }
 
@@ -117,6 +138,7 @@ pub spec fn State.adds_chapter_to(
     and heading.owner == job.control.owner
     and heading.host == job.control.host
     and heading.received == now
+    and heading.turn == earlier.headings.size() + 1
     and @books.differs_only_at(earlier.books, queue)
     and @headings.differs_only_at(earlier.headings, (queue, book.chapter_count))
     and @bodies.differs_only_at(earlier.bodies, (queue, book.chapter_count))
@@ -134,6 +156,7 @@ pub fn State.add_chapter(edit self, queue: QueueName, job: Job, now: Moment) {
     owner: job.control.owner,
     host: job.control.host,
     received: now,
+    turn: @headings.size() + 1,
   })
 
   @bodies.insert(key, Body { documents: job.documents })

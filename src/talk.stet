@@ -207,8 +207,8 @@ fn save(queue: QueueName, job: Job) {
 
     claim publisher.schedule(_, queue) returned _
 
-    // Two jobs can be saved within one of `tx.now`'s milliseconds, and the front page has to tell
-    // which was later. `tx.now` is only ahead of the clock if that's been set back a little.
+    // A volume's identifier is made from this time, so it's finer than `tx.now`'s milliseconds.
+    // `tx.now` is only ahead of the clock if that's been set back a little.
     state.add_chapter(queue, job, max(tx.now, Clock.now()))
     publisher.schedule(edit tx, queue)
   })
