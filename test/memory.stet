@@ -25,8 +25,33 @@ fn check_long_contents(port: net.Port) {
   _ = exec.stop(server, :term, 10s)
 }
 
+// A tab, a backspace and Windows-1252's euro sign are typeset as seven spaces and three bytes.
+fn check_growing_text(port: net.Port, limit: Setting, width: Size, line_count: Size) {
+  server = start_with_memory(port, limit)
+  line = concat([List.filled(width, concat(["\t\u{8}", [0x80]])).join([]), "\n"])
+  text = List.filled(line_count, line).join([])
+  is_acknowledged = print(port, "r", "growing", text) catch _ { false }
+  if not print(port, "r", "next", "hello") { panic("the job after it was refused") }
+
+  book = read_book("r", if is_acknowledged { 2 } else { 1 })
+  if is_acknowledged and book[0].count("€") != width * line_count { panic("text is missing") }
+  if not book[book.size - 1].contains("<pre>hello\n</pre>") { panic("the next chapter is wrong") }
+  _ = exec.stop(server, :term, 10s)
+}
+
+fn check_ordinary_text(port: net.Port) {
+  server = start_with_memory(port, "144M")
+  text = "0123456789 report line\n".repeat(729_444)
+  if not print(port, "r", "ordinary", text) { panic("ordinary text was refused") }
+  if not read_book("r", 1)[0].contains("<pre>{text}</pre>") { panic("text is missing") }
+  _ = exec.stop(server, :term, 10s)
+}
+
 fn main() {
   port = settings.port("PORT") else panic("PORT isn't set")
   check_long_contents(port)
   check_largest_page(port)
+  check_ordinary_text(port)
+  check_growing_text(port, "144M", 20, 275_036)
+  check_growing_text(port, "64M", 2_000, 1_223)
 }
