@@ -30,9 +30,9 @@ pub fn is_accepted(server: net.Conn, message: [u8]) -> Bool {
 }
 
 // Sends a job as lpr does, and returns whether it was accepted.
-pub fn print(port: net.Port, queue: Str, title: Str, text: [u8]) -> Bool {
+pub fn print(port: net.Port, queue: Str, title: Str, text: [u8], format: Str = "f") -> Bool {
   server = net.connect("127.0.0.1", port)
-  control = "Hvax\nPann\nJ{title}\nfdfA001vax\n"
+  control = "Hvax\nPann\nJ{title}\n{format}dfA001vax\n"
   is_accepted(server, "\u{2}{queue}\n")
     and is_accepted(server, "\u{3}{text.size} dfA001vax\n")
     and is_accepted(server, concat([text, [0]]))

@@ -1,0 +1,66 @@
+// Checks that the very largest job that a server acknowledges is published, at several limits on
+// its memory, with the text that takes the most memory to typeset.
+import exec
+import net
+import settings
+import tasks
+import ./driver { print, read_book, start_with_memory }
+
+// Each job is one of these, again and again. 0x80 is a euro sign, which takes three bytes in UTF-8.
+fn patterns() -> List<List<u8>> {
+  // These three bytes are typeset as ten.
+  growing = concat(["\t\u{8}", [0x80]])
+  var all: List<List<u8>> = [[0x80], growing, copy "\"".bytes, copy "-\n".bytes]
+  for width in [20, 2_000, 13_000] {
+    for line_end in ["\n", "\r", "\u{b}", "\u{c}"] {
+      all.push(concat([List.filled(width, growing).join([]), line_end]))
+    }
+  }
+
+  // The widest line that's overprinted, with an underline before and after its text.
+  all.push(concat(["\t".repeat(65_000), "_\u{8}x\u{8}_\r"]))
+  all
+}
+
+// The first job that's acknowledged is within a few percent of what the server can save.
+fn check_largest(port: net.Port, limit: Setting, too_large: Size, pattern: [u8]) {
+  data: Path = "data-{port}"
+  var size = too_large
+  loop {
+    server = start_with_memory(port, limit, data)
+    text = List.filled(size / pattern.size, copy pattern).join([])
+    letter = if pattern.starts_with("-") { "r" } else { "f" }
+    is_acknowledged = print(
+      port,
+      "lp",
+      "filler",
+      concat([" start\n", text, "\n the end"]),
+      letter,
+    ) catch _ {
+      false
+    }
+
+    if is_acknowledged {
+      if size == too_large { panic("a larger job might have been acknowledged too") }
+      if not read_book("lp", 1, data)[0].contains("the end\n</pre>\n</main>") {
+        panic("a page is cut")
+      }
+    }
+
+    _ = exec.stop(server, :term, 10s)
+    if is_acknowledged { return }
+    size -= too_large / 32
+  }
+}
+
+fn main() {
+  port = settings.port("PORT") else panic("PORT isn't set")
+
+  // The store won't start with less than 32M.
+  limits: [(Setting, Size); 3] = [("32M", 4 << 20), ("48M", 6 << 20), ("64M", 8 << 20)]
+  _ = tasks.map_index(limits.size, i => {
+    for pattern in patterns() {
+      check_largest(net.Port(Int(port) + i), limits[i].0, limits[i].1, pattern)
+    }
+  })
+}
