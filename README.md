@@ -217,7 +217,8 @@ Only tested:
   ZIP and XML parsers. They haven't been tried in EPUBCheck or on a real e-reader.
 - That the commands above leave an e-reader with the server's volumes, whatever it had before.
   test/copying.py reads them from this file.
-- That a job which the server has the memory to save is one that it has the memory to publish.
+- That a job which the server has the memory to save is one that it has the memory to publish, up to
+  the largest that it acknowledges at each of several limits.
 - The limits on sizes, files, silence, senders, books and chapters.
 - That the log names no job or queue, and that other users can't read the files, the front page
   among them (12).

@@ -1,10 +1,11 @@
-// A volume as an EPUB 3 file. It's passed to `add` in pieces, and only one chapter's text is held
+// A volume as an EPUB 3 file. It's passed to `add` in pieces, and only one chapter's job is held
 // at a time. Nothing in it depends on when it's written.
 import markup
 import sha256
 import time
 import uuid
 import ./protocol { QueueName }
+import ./spool { Document }
 import ./state { Heading }
 import ./volumes { Volume }
 import ./xhtml { xml_declaration }
@@ -21,12 +22,12 @@ fn Part.file(self) -> Text { "{@id()}.xhtml" }
 // What a table of contents says about a chapter.
 data Entry { label: Html, start: Part }
 
-// `headings` are those of the volume's own chapters, and `texts_of` typesets one by its number.
+// `headings` are those of the volume's own chapters, and `files_of` reads one's job by its number.
 pub fn write<E>(
   queue: QueueName,
   volume: Volume,
   headings: [Heading],
-  texts_of: fn(Int) -> List<Frozen<Text>> fails E,
+  files_of: fn(Int) -> List<Document> fails E,
   add: fn([u8]) fails E,
 ) fails E {
   require headings.size == volume.last - volume.first + 1 and headings.size > 0
@@ -39,7 +40,7 @@ pub fn write<E>(
     var part = Part { chapter: volume.first + i, number: 1 }
     label: Html = "{part.chapter}. {heading.title}, {time.date(heading.received)}"
     entries.push(Entry { label, start: part })
-    xhtml.chapter(volume.first + i, heading, texts_of(volume.first + i), document => {
+    xhtml.chapter(volume.first + i, heading, files_of(volume.first + i), document => {
       add(archive.file("EPUB/{part.file()}", document))
       parts.push(part)
       part.number += 1

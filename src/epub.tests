@@ -1,5 +1,5 @@
 import ./reader { Opened, open_volume }
-import ./typeset { typeset }
+import ./whole_text { plain_files }
 
 const noon = Moment.from_ms(1_799_236_800_123)
 
@@ -21,7 +21,7 @@ fn volume_of(
     queue,
     volume,
     headings,
-    chapter => [Frozen.of(typeset(chapters[chapter - first].1, :plain))],
+    chapter => plain_files([chapters[chapter - first].1]),
     piece => bytes.extend(piece),
   )
   expect bytes.ends_with(ending(volume))

@@ -5,13 +5,12 @@
 import markup
 import time
 import ./protocol { QueueName }
+import ./spool { Document }
 import ./state { Heading }
-import ./typeset { form_feed }
+import ./typeset { typeset }
 import ./volumes { Volume }
 
 const style: Html = embed "style.html"
-
-const max_piece_size = 16 << 10  // before it's escaped
 
 pub const front_file = "index.html"  // beside the books' folders
 pub const contents_file = "index.html"
@@ -135,24 +134,23 @@ pub fn Links.of(number: Int, chapter_count: Size) -> Links {
   Links { previous: number > 1, next: number < chapter_count }
 }
 
-// `texts` has the text of each of the job's files, once it's been typeset.
-pub data Chapter { number: Int, links: Links, heading: Heading, texts: List<Frozen<Text>> }
+pub data Chapter { number: Int, links: Links, heading: Heading, documents: List<Document> }
 
 pub fn chapter<E>(queue: QueueName, shown: Chapter, add: fn(Html) fails E) fails E {
   (top, bottom) = frame(queue, shown.number, shown.links, shown.heading)
   add(top)
 
-  // Each page that the printer would have printed is one sheet, and each file begins a new one.
-  for text in shown.texts {
-    for printed in text.value.split(form_feed) {
-      if not printed.is_empty() { sheet(printed, add) }
+  var is_blank = true
+  typeset(shown.documents, (piece, starts_sheet) => {
+    if starts_sheet {
+      add(if is_blank { "<pre>" } else { "</pre>\n<pre>" })
     }
-  }
 
-  if shown.texts.all(text => text.value.is_empty()) {
-    add("<p>This job printed only blank paper.</p>\n")
-  }
+    add("{piece}")
+    is_blank = false
+  })
 
+  add(if is_blank { "<p>This job printed only blank paper.</p>\n" } else { "</pre>\n" })
   add(bottom)
 }
 
@@ -180,18 +178,6 @@ fn chapter_links(queue: QueueName, number: Int, wanted: Links) -> Html {
   }
 
   "<nav>{links}</nav>"
-}
-
-fn sheet<E>(text: Str, add: fn(Html) fails E) fails E {
-  add("<pre>")
-  var rest = text
-  while not rest.is_empty() {
-    piece = rest.first_bytes(max_piece_size)
-    add("{piece}")
-    rest = rest[piece.size..]
-  }
-
-  add("</pre>\n")
 }
 
 pub fn byline(heading: Heading) -> Text {

@@ -1,4 +1,4 @@
-import ./typeset { typeset }
+import ./whole_text { plain_files }
 
 const noon = Moment.from_seconds(1_799_236_800)
 const no_links = Links { previous: false, next: false }
@@ -30,8 +30,7 @@ fn page_of(queue: QueueName, shown: Chapter) -> Text {
 }
 
 fn chapter_of(files: [Str], number: Int = 1, links: Links = no_links) -> Text {
-  texts = files.map(file => Frozen.of(typeset(file, :plain)))
-  page_of("lp", Chapter { number, links, heading: heading("Sales"), texts })
+  page_of("lp", Chapter { number, links, heading: heading("Sales"), documents: plain_files(files) })
 }
 
 test "the front page says when there are no books" {
@@ -130,7 +129,7 @@ test "a chapter has a sheet for each printed page of each file" {
 }
 
 test "a long sheet loses nothing between its pieces" {
-  text = "x".repeat(each(0..4)) + "€<".repeat(max_piece_size)
+  text = "x".repeat(each(0..4)) + "€<".repeat(16 << 10)
   expect chapter_of([text]).contains("<pre>{text.replace("<", "&lt;")}\n</pre>")
 }
 
@@ -147,11 +146,11 @@ test "nothing that a sender wrote becomes markup" {
   attack = "</title></pre><script>"
   queue = QueueName(attack)
   hostile = heading(attack, attack, attack)
-  texts: List<Frozen<Text>> = [Frozen.of(copy attack)]
+  documents = plain_files([attack])
   for html in [
     copy front([entry(queue, attack)]).text(),
     contents_of(queue, [hostile]),
-    page_of(queue, Chapter { number: 1, links: no_links, heading: hostile, texts }),
+    page_of(queue, Chapter { number: 1, links: no_links, heading: hostile, documents }),
   ] {
     expect html.contains("&lt;script&gt;") and not html.contains("<script")
   }

@@ -1,7 +1,5 @@
 // Keeps each book's folder up to date with its saved chapters. That's background work, which is
 // saved along with a chapter, so it's tried again after a crash or a full disk.
-import cores
-import error
 import io
 import json { Json }
 import markup
@@ -14,8 +12,8 @@ import ./epub
 import ./front_page
 import ./pages
 import ./protocol { QueueName }
+import ./spool { Document }
 import ./state { Heading, State, database }
-import ./typeset { typeset }
 import ./volumes { Volume }
 
 data Update { queue: QueueName }
@@ -232,7 +230,7 @@ fn save_volume(folder: Path, queue: QueueName, volume: Volume) {
   }
 
   save_file(folder, volume.file(), add => {
-    epub.write(queue, volume, headings, number => typeset_chapter(queue, number), add)
+    epub.write(queue, volume, headings, number => read_documents(queue, number), add)
   })
 }
 
@@ -247,15 +245,12 @@ fn lay_out_contents(queue: QueueName, divided: [Volume], add: fn(Html) fails io.
 
 fn save_chapter(folder: Path, queue: QueueName, number: Int, links: pages.Links) {
   heading = database.state().heading(queue, number)
-  chapter = pages.Chapter { number, links, heading, texts: typeset_chapter(queue, number) }
+  chapter = pages.Chapter { number, links, heading, documents: read_documents(queue, number) }
   save_page(folder, pages.chapter_file(number), add => pages.chapter(queue, chapter, add))
 }
 
-// That's done on another core, so that senders don't wait for a long report.
-fn typeset_chapter(queue: QueueName, number: Int) -> List<Frozen<Text>> {
-  documents = store.read_state(database.state(), state => state.documents(queue, number))
-  cores.compute(() => documents.map(it => Frozen.of(typeset(it.contents, it.format))))
-    else fail error.other("the chapter wasn't typeset")
+fn read_documents(queue: QueueName, number: Int) -> List<Document> {
+  store.read_state(database.state(), state => state.documents(queue, number))
 }
 
 fn save_page(folder: Path, file: Str, lay_out: fn(fn(Html) fails io.Error) fails io.Error) {

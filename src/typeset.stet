@@ -1,9 +1,11 @@
-// Turns what was meant for a line printer into pages of plain text.
-import ./control { Format }
+// Turns what was meant for a line printer into sheets of plain text. That can be over three times
+// the size of its job, so it's never held whole, but passed to `add` in pieces.
+import tasks
+import ./spool { Document }
 import ./windows_1252
 
 const backspace = '\u{8}'
-pub const form_feed = '\u{c}'
+const form_feed = '\u{c}'
 const byte_order_mark = "\u{feff}"
 const printable_ascii = ascii_set_where(byte => byte is ' '..='~')
 
@@ -16,78 +18,115 @@ const tab_width = 8  // as in a browser
 // is far wider than any printer.
 const max_pass_size = 64 << 10
 
-// Returns the text with a newline after each line, and a form feed between pages. It has no other
-// control characters but tabs, and no page begins or ends with a blank line.
-pub fn typeset(contents: [u8], format: Format) -> Text {
-  // With no line feeds at all, carriage returns must be how this system ends its lines.
-  line_end: u8 = if contents.has('\n') { '\n' } else { '\r' }
-  var printer = Printer {}
-  for bytes in (contents.strip_prefix(byte_order_mark) else contents).split(line_end) {
-    line = bytes.utf8() else windows_1252.decode(bytes)
-    match format {
-      :plain => {
-        printer.print(line)
-        printer.feed_line()
+const max_piece_size = 16 << 10
+
+// Senders are served each time that this much has been read, even if it prints nothing.
+const size_between_yields = 32 << 10
+
+// `add` gets each piece, which is never empty, and whether it starts a sheet, as each file does.
+// The text has a newline after each line, and no other control characters but tabs. No sheet begins
+// or ends with a blank line.
+pub fn typeset<E>(documents: [Document], add: fn(Str, Bool) fails E) fails E {
+  for document in documents {
+    // With no line feeds at all, carriage returns must be how this system ends its lines.
+    contents = document.contents.strip_prefix(byte_order_mark) else document.contents
+    line_end: u8 = if contents.has('\n') { '\n' } else { '\r' }
+    var printer = Printer {}
+    for bytes in contents.split(line_end) {
+      line = bytes.utf8() else windows_1252.decode(bytes)
+      match document.format {
+        :plain => {
+          printer.print(line, add)
+          printer.feed_line(add)
+        }
+        :fortran => printer.print_fortran(line, add)
       }
-      :fortran => printer.print_fortran(line)
     }
+
+    printer.end_line(add)
+    printer.paper.end_sheet(add)
+  }
+}
+
+// The text that hasn't been passed on yet.
+type Paper { piece: Text = "", starts_sheet: Bool = true }
+
+fn Paper.is_blank(self) -> Bool { @starts_sheet and @piece.is_empty() }
+
+fn Paper.put<E>(edit self, char: Char, add: fn(Str, Bool) fails E) fails E {
+  if @piece.size + char.utf8_size() > max_piece_size {
+    add(@piece, @starts_sheet)
+    @piece.clear()
+    @starts_sheet = false
   }
 
-  printer.end_line()
-  if not printer.paper.is_empty() { printer.paper.push('\n') }
-  printer.paper
+  @piece.push_char(char)
+}
+
+fn Paper.end_sheet<E>(edit self, add: fn(Str, Bool) fails E) fails E {
+  if @is_blank() { return }
+  @put('\n', add)
+  add(@piece, @starts_sheet)
+  @piece.clear()
+  @starts_sheet = true
 }
 
 // `line` has the columns of the current line, with a tab in each one that a tab passed over. The
 // paper's movement is only recorded until there's more text, so that blank paper is left out.
 type Printer {
-  paper: Text = "",
+  paper: Paper = Paper {},
   line: List<Char> = [],
   line_feeds: Size = 0,
-  is_new_page: Bool = false,
+  read_since_yield: Size = 0,
 }
 
 // The first column moves the paper before the rest is printed.
-fn Printer.print_fortran(edit self, padded: Str) {
+fn Printer.print_fortran<E>(edit self, padded: Str, add: fn(Str, Bool) fails E) fails E {
   line = padded[padded.bytes.skip(0, line_padding)..]
   var chars = line.chars
   mover = chars.next() else ' '
-  if mover != '+' { @feed_line() }
+  if mover != '+' { @feed_line(add) }
   match mover {
-    '0' => @feed_line()
-    '-' => for _ in 0..2 { @feed_line() }
-    '1' | '\u{c}' => @feed_page()
+    '0' => @feed_line(add)
+    '-' => for _ in 0..2 { @feed_line(add) }
+    '1' | '\u{c}' => @feed_page(add)
     else => {}
   }
 
-  @print(if line.is_empty() { line } else { line[mover.utf8_size()..] })
+  @print(if line.is_empty() { line } else { line[mover.utf8_size()..] }, add)
 }
 
 // Prints from the left margin. A "pass" is what's struck before the carriage next returns.
-fn Printer.print(edit self, text: Str) {
+fn Printer.print<E>(edit self, text: Str, add: fn(Str, Bool) fails E) fails E {
   var start = 0, at = 0
   loop {
     at = text.bytes.skip(at, printable_ascii)  // That's most text, and is quicker than decoding it.
     (char, size) = text.bytes.decode_char(at) else break
     if char == '\r' or char == form_feed or feeds_line(char) {
-      @print_pass(text[start..at])
-      if char == form_feed { @feed_page() }
-      if feeds_line(char) { @feed_line() }
+      @print_pass(text[start..at], add)
+      if char == form_feed { @feed_page(add) }
+      if feeds_line(char) { @feed_line(add) }
       start = at + size
     }
 
     at += size
   }
 
-  @print_pass(text[start..])
+  @print_pass(text[start..], add)
 }
 
-fn Printer.print_pass(edit self, pass: Str) {
+fn Printer.print_pass<E>(edit self, pass: Str, add: fn(Str, Bool) fails E) fails E {
   if pass.size <= max_pass_size {
-    for layer in take layers_of(pass) { @strike(layer) }
+    for layer in take layers_of(pass) { @strike(layer, add) }
   } else {
-    @end_line()
-    @write(pass)
+    @end_line(add)
+    @write(pass, add)
+  }
+
+  @read_since_yield += pass.size + 1
+  if @read_since_yield >= size_between_yields {
+    @read_since_yield = 0
+    _ = tasks.yield_now()  // If the work has been canceled, the next `add` says so.
   }
 }
 
@@ -135,8 +174,8 @@ fn put_underscore(edit layer: List<Char>, column: Size) {
 
 // Reports print a line again to make it bold or to underline it, and we show it once. A layer that
 // would hide other text goes on a line of its own.
-fn Printer.strike(edit self, take layer: List<Char>) {
-  if would_hide(layer, @line) { @end_line() }
+fn Printer.strike<E>(edit self, take layer: List<Char>, add: fn(Str, Bool) fails E) fails E {
+  if would_hide(layer, @line) { @end_line(add) }
   erase_underlines(edit layer, @line)
   erase_underlines(edit @line, layer)
   for i, char in layer {
@@ -171,22 +210,31 @@ fn erase_underlines(edit marks: [Char], text: [Char]) {
 }
 
 // Puts text on a new line of the paper, unless it's blank.
-fn Printer.write(edit self, text: Str) {
-  if not text.chars.any(char => is_printable(char) and not is_blank(char)) { return }
-  if not @paper.is_empty() {
-    @paper.add(if @is_new_page { "\n{form_feed}" } else { "\n".repeat(max(@line_feeds, 1)) })
+fn Printer.write<E>(edit self, text: Str, add: fn(Str, Bool) fails E) fails E {
+  shown = without_trailing_blanks(text)
+  if shown.is_empty() { return }
+  if not @paper.is_blank() {
+    for _ in 0..max(@line_feeds, 1) { @paper.put('\n', add) }
   }
 
-  for char in text.chars {
-    if is_printable(char) { @paper.push_char(char) }
+  for char in shown.chars {
+    if is_printable(char) { @paper.put(char, add) }
   }
 
-  while @paper.ends_with(" ") or @paper.ends_with("\t") { _ = @paper.pop() }
   @line_feeds = 0
-  @is_new_page = false
 }
 
-fn Printer.end_line(edit self) {
+fn without_trailing_blanks(text: Str) -> Str {
+  for at in reverse 0..text.size {
+    // That's none in the middle of a character.
+    (char, size) = text.bytes.decode_char(at) else continue
+    if is_printable(char) and not is_blank(char) { return text[..at + size] }
+  }
+
+  ""
+}
+
+fn Printer.end_line<E>(edit self, add: fn(Str, Bool) fails E) fails E {
   var text = ""
   for to_next_stop in @line.chunks(tab_width) {
     // A tab is only shown as one where nothing was struck between it and its stop.
@@ -198,16 +246,16 @@ fn Printer.end_line(edit self) {
     if used < to_next_stop.size { text.push('\t') }
   }
 
-  @write(text)
+  @write(text, add)
   @line.clear()
 }
 
-fn Printer.feed_line(edit self) {
-  @end_line()
+fn Printer.feed_line<E>(edit self, add: fn(Str, Bool) fails E) fails E {
+  @end_line(add)
   @line_feeds += 1
 }
 
-fn Printer.feed_page(edit self) {
-  @feed_line()
-  @is_new_page = true
+fn Printer.feed_page<E>(edit self, add: fn(Str, Bool) fails E) fails E {
+  @end_line(add)
+  @paper.end_sheet(add)
 }

@@ -1,4 +1,7 @@
-fn plain(contents: [u8]) -> Text { typeset(contents, :plain) }
+import ./control { Format }
+import ./whole_text { typeset_whole }
+
+fn plain(contents: [u8]) -> Text { typeset_whole(contents, :plain) }
 
 test "lines may end in LF, CR LF or CR" {
   expect plain(["one", "", "  two\tthree"].join(each("\n", "\r\n", "\r")))
@@ -76,6 +79,12 @@ test "text that's too wide for any printer is kept, but isn't overprinted" {
   expect plain("one\n{widest}xxx\r\n{" ".repeat(65 << 10)}\ntwo\n") == "one\n{widest}xxx\n\ntwo\n"
 }
 
+// `typeset_whole` checks each piece's size.
+test "a long line, a long sheet and a long gap each come in pieces, and lose nothing" {
+  (sent, shown) = each(("€", "€"), ("\t\u{8}€\n", "       €\n"), ("\n", "\n"))
+  expect plain("a\n{sent.repeat(70_000)}z \u{0}\t\n") == "a\n{shown.repeat(70_000)}z\n"
+}
+
 test "a line that isn't UTF-8 is read as Windows-1252" {
   expect plain(concat(["£5 €6\n", [0xa3], "7\n"])) == "£5 €6\n£7\n"
 }
@@ -89,32 +98,33 @@ test "text from Windows keeps its dashes, quotes and euro signs" {
 test "each byte of a line that isn't UTF-8 reads as it does in Windows-1252" (format: Format) {
   for byte in 0x80..=0xff {
     line = concat([" 1", [u8(byte)], "2"])
-    expect typeset(line, format).trim() == "1{windows_1252.reference(u8(byte), unassigned: "")}2"
+    expect typeset_whole(line, format).trim()
+      == "1{windows_1252.reference(u8(byte), unassigned: "")}2"
   }
 }
 
 test "in FORTRAN's format, the first column moves the paper" {
   report = "1TITLE\n+_____\n one\n0two\n-three\n\n four\n1next\n"
-  expect typeset(report, :fortran) == "TITLE\none\n\ntwo\n\n\nthree\n\nfour\n\u{c}next\n"
+  expect typeset_whole(report, :fortran) == "TITLE\none\n\ntwo\n\n\nthree\n\nfour\n\u{c}next\n"
 }
 
 test "the carriage control comes after any CRs and NULs that start its line" {
   report =
     each("1HEAD\n\r0250.00\n\r1300.00\n\r", "1HEAD\r\n\u{0}\u{0}0250.00\r\n\u{0}\u{0}1300.00\r\n")
-  expect typeset(report, :fortran) == "HEAD\n\n250.00\n\u{c}300.00\n"
+  expect typeset_whole(report, :fortran) == "HEAD\n\n250.00\n\u{c}300.00\n"
 }
 
 test "what follows a vertical tab or a form feed has no carriage control of its own" {
-  expect typeset(" a\u{b}1b\n\u{c}1250.00\n", :fortran) == "a\n1b\n\u{c}1250.00\n"
+  expect typeset_whole(" a\u{b}1b\n\u{c}1250.00\n", :fortran) == "a\n1b\n\u{c}1250.00\n"
 }
 
 test "a byte order mark doesn't take up the first column" {
-  expect typeset("\u{feff}1250.00\n 300.00\n", :fortran) == "250.00\n300.00\n"
+  expect typeset_whole("\u{feff}1250.00\n 300.00\n", :fortran) == "250.00\n300.00\n"
   expect plain("\u{feff}TOTAL\rTOTAL\n") == "TOTAL\n"
 }
 
 test "any bytes give text that's safe to show" (contents: List<u8>, format: Format) {
-  for char in typeset(contents, format).chars {
+  for char in typeset_whole(contents, format).chars {
     expect char is '\n' | '\t' | '\u{c}' or not char.is_unsafe_to_print()
   }
 }
@@ -132,7 +142,7 @@ test "ordinary text comes out exactly as it was sent" (lines: List<Text>, format
     contents.add(if format is :fortran { " {shown}|\n" } else { "{shown}|\n" })
   }
 
-  expect typeset(contents, format) == text
+  expect typeset_whole(contents, format) == text
 }
 
 type Stroke = letter | space | tab | underscore | line_feed | carriage_return | page_feed
@@ -245,7 +255,7 @@ test "however the paper is fed, each figure is shown on the line where it was st
     paper.add("{figure}")
   }
 
-  expect typeset(contents, format) == "{paper}\n"
+  expect typeset_whole(contents, format) == "{paper}\n"
 }
 
 // Each carriage control that moves the paper, and what it puts between two lines.
@@ -284,7 +294,7 @@ test "however FORTRAN's lines are ended and padded, each control is obeyed and i
     paper.add("{figure}")
   }
 
-  expect typeset(contents, :fortran) == if lines.is_empty() { "" } else { "{paper}\n" }
+  expect typeset_whole(contents, :fortran) == if lines.is_empty() { "" } else { "{paper}\n" }
 }
 
 test "of two characters in one column, the later is shown, unless they make a slashed zero" {

@@ -1,13 +1,17 @@
 // A chapter as an e-reader gets it: XHTML documents that are small enough not to stall it.
 import markup
 import ./pages
+import ./spool { Document }
 import ./state { Heading }
-import ./typeset { form_feed }
+import ./typeset { typeset }
 
 const max_document_size = 256 << 10
 
 // A line that's too large is divided into pieces, each of which fits even if all of it is escaped.
 const max_piece_size = 4 << 10
+
+// A sheet or a line that's this large is still too large for a document after it loses a piece.
+const too_large = max_document_size + max_piece_size
 
 pub const xml_declaration = "<?xml version=\"1.0\" encoding=\"UTF-8\"?>\n"
 
@@ -30,9 +34,8 @@ pub fn document(title: Str, body: Html) -> Text {
   xml_declaration + html.xml()
 }
 
-// Passes each of the chapter's documents to `add`. `texts` are its files, once they're typeset.
-pub fn chapter<E>(number: Int, heading: Heading, texts: [Frozen<Text>], add: fn(Str) fails E)
-    fails E {
+// Passes each of the chapter's documents to `add`.
+pub fn chapter<E>(number: Int, heading: Heading, files: [Document], add: fn(Str) fails E) fails E {
   title = "{number}. {heading.title}"
   var draft = Draft {
     title,
@@ -40,16 +43,16 @@ pub fn chapter<E>(number: Int, heading: Heading, texts: [Frozen<Text>], add: fn(
     body: "<h1>{title}</h1>\n<p><small>{pages.byline(heading)}</small></p>\n",
   }
 
-  for text in texts {
-    for sheet in text.value.split(form_feed) {
-      if not sheet.is_empty() { draft.add_sheet(sheet, add) }
-    }
-  }
+  typeset(files, (piece, starts_sheet) => {
+    if starts_sheet { draft.end_sheet(add) }
+    draft.hold(piece, add)
+  })
 
-  if texts.all(text => text.value.is_empty()) {
+  if draft.held.is_empty() {
     draft.body.add("<p>This job printed only blank paper.</p>\n")
   }
 
+  draft.end_sheet(add)
   draft.flush(add)
 }
 
@@ -59,58 +62,90 @@ const later_sheet_start: Html = "</pre>\n<pre class=\"new-page\">"
 const sheet_end: Html = "</pre>\n"
 
 // The document that's being filled. Its last sheet is left open, and `capacity` is the most that
-// its body may have before that's closed.
-type Draft { title: Text, capacity: Int, body: Html, has_sheet: Bool = false }
-
-fn Draft.add_sheet<E>(edit self, sheet: Str, add: fn(Str) fails E) fails E {
-  if @escape_if_it_fits_alone(sheet) is some(whole) {
-    @put(whole, true, add)
-    return
-  }
-
-  var at = 0
-  while at < sheet.size {
-    rest = sheet[at..]
-    line = rest[..rest.find('\n').map(end => end + 1) else rest.size]
-    @add_line(line, at == 0, add)
-    at += line.size
-  }
+// its body may have before that's closed. `held` is the end of the sheet that's being typeset, and
+// `starts_sheet` is true until some of that sheet has been put into a document.
+type Draft {
+  title: Text,
+  capacity: Int,
+  body: Html,
+  has_sheet: Bool = false,
+  held: Text = "",
+  starts_sheet: Bool = true,
 }
 
-fn Draft.add_line<E>(edit self, line: Str, starts_sheet: Bool, add: fn(Str) fails E) fails E {
+// A sheet is held until it ends, to see whether it fits. If it grows far too large, its first lines
+// or pieces go ahead, but what's held stays too large, so it's divided just as the whole would be.
+fn Draft.hold<E>(edit self, piece: Str, add: fn(Str) fails E) fails E {
+  @held.add(piece)
+  if @held.size < 3 * too_large { return }
+
+  held = replace(edit @held, "")
+  var rest = held[..]
+  while rest.size > 2 * too_large {
+    if rest.first_bytes(too_large).find('\n') is some(end) {
+      @add_line(rest[..=end], add)
+      rest = rest[end + 1..]
+    } else {
+      rest = rest[@add_piece(rest, add)..]
+    }
+  }
+
+  @held.add(rest)
+}
+
+fn Draft.end_sheet<E>(edit self, add: fn(Str) fails E) fails E {
+  if @held.is_empty() { return }
+  sheet = replace(edit @held, "")
+  if @escape_if_it_fits_alone(sheet) is some(whole) {
+    @put(whole, add)
+  } else {
+    var rest = sheet[..]
+    while not rest.is_empty() {
+      line = rest[..rest.find('\n').map(end => end + 1) else rest.size]
+      @add_line(line, add)
+      rest = rest[line.size..]
+    }
+  }
+
+  @starts_sheet = true
+}
+
+fn Draft.add_line<E>(edit self, line: Str, add: fn(Str) fails E) fails E {
   if @escape_if_it_fits_alone(line) is some(whole) {
-    @put(whole, starts_sheet, add)
+    @put(whole, add)
     return
   }
 
-  var at = 0
-  while at < line.size {
-    piece = line[at..].first_bytes(max_piece_size)
-    @put("{piece}", starts_sheet and at == 0, add)
-    at += piece.size
-  }
+  var rest = line
+  while not rest.is_empty() { rest = rest[@add_piece(rest, add)..] }
+}
+
+// Adds the start of a line that's too large, and returns that piece's size.
+fn Draft.add_piece<E>(edit self, line: Str, add: fn(Str) fails E) -> Size fails E {
+  piece = line.first_bytes(max_piece_size)
+  @put("{piece}", add)
+  piece.size
 }
 
 fn Draft.escape_if_it_fits_alone(self, text: Str) -> Html? {
   room = @capacity - first_sheet_start.text().size
-  if text.size > room { return none }  // Escaping all of a large job would take too much memory.
+  if text.size > room { return none }
   escaped: Html = "{text}"
   if escaped.text().size <= room { escaped } else { none }
 }
 
 // Keeps `text` together, in this document if there's room and otherwise in the next.
-fn Draft.put<E>(edit self, text: Html, starts_sheet: Bool, add: fn(Str) fails E) fails E {
-  if @body.text().size + @tags_before(starts_sheet).text().size + text.text().size > @capacity {
-    @flush(add)
-  }
+fn Draft.put<E>(edit self, text: Html, add: fn(Str) fails E) fails E {
+  if @body.text().size + @tags_before().text().size + text.text().size > @capacity { @flush(add) }
 
-  @body.add(@tags_before(starts_sheet))
+  @body.add(@tags_before())
   @body.add(text)
   @has_sheet = true
+  @starts_sheet = false
 }
 
-fn Draft.tags_before(self, starts_sheet: Bool) -> Html {
-  if not @has_sheet { first_sheet_start } else if starts_sheet { later_sheet_start } else { "" }
+fn Draft.tags_before(self) -> Html {
+  if not @has_sheet { first_sheet_start } else if @starts_sheet { later_sheet_start } else { "" }
 }
 
 fn Draft.flush<E>(edit self, add: fn(Str) fails E) fails E {

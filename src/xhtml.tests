@@ -1,12 +1,11 @@
-import ./typeset { typeset }
+import ./whole_text { form_feed, plain_files, typeset_whole }
 
 const noon = Moment.from_seconds(1_799_236_800)
 
 fn documents_of(files: [Str], title: Str = "Sales") -> List<Text> {
   var documents = List<Text>()
-  texts = files.map(file => Frozen.of(typeset(file, :plain)))
   heading = Heading { title, owner: "ann", host: "vax", received: noon }
-  chapter(7, heading, texts, it => documents.push(it))
+  chapter(7, heading, plain_files(files), it => documents.push(it))
   expect documents.all(it => it.size <= 262_144 and it.ends_with("</body>\n</html>\n"))
   documents
 }
@@ -73,6 +72,14 @@ test "a document that's nearly full only takes a sheet that fits" {
   expect documents_of([sheets.join("\u{c}")]).flat_map(blocks_of) == sheets
 }
 
+test "a sheet or a line that's too large to hold still fills each document" {
+  (unit, count) = (each("{"x".repeat(99)}\n", "x".repeat(100)), each(8_000, 9_000, 10_000, 25_000))
+  sheet = "{unit.repeat(count)}end\n"
+  documents = documents_of([sheet])
+  expect documents.flat_map(blocks_of).join("") == sheet
+  expect documents[..documents.size - 1].all(it => it.size > 262_144 - 4_096)
+}
+
 table Filler | text: Str {
   letter     | "x"
   quote      | "\""
@@ -92,7 +99,7 @@ test "read in order, the documents have all of the text, and no sheets are run t
     runs.map(((filler, count)) => filler.text.repeat(count * 1_000 / filler.text.size)).join("")
   blocks = documents_of([file]).flat_map(blocks_of)
   var at = 0
-  for sheet in typeset(file, :plain).split(form_feed) {
+  for sheet in typeset_whole(file, :plain).split(form_feed) {
     var text = ""
     while text.size < sheet.size {
       text.add(blocks[at])
