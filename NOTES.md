@@ -86,3 +86,5 @@ None.
 - The server takes 1,000 books and 100,000 chapters in all, and then refuses jobs.
 - It takes one sender at a time for each 96 MiB of its memory limit, and turns others away. If it
   runs out of memory as it saves a job, it resets the connection without acknowledging the job.
+- A job is refused if the chapters' headings, which are kept in memory, leave too little to publish it.
+  That's at some 21,000 of the longest under a limit of 32M, and never under one of 256M or more.

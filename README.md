@@ -218,7 +218,8 @@ Only tested:
 - That the commands above leave an e-reader with the server's volumes, whatever it had before.
   test/copying.py reads them from this file.
 - That a job which the server has the memory to save is one that it has the memory to publish, up to
-  the largest that it acknowledges at each of several limits.
+  the largest that it acknowledges at each of several limits, and that a server whose memory is full
+  of chapters refuses the jobs that it couldn't publish.
 - The limits on sizes, files, silence, senders, books and chapters.
 - That the log names no job or queue, and that other users can't read the files, the front page
   among them (12).

@@ -3,7 +3,9 @@
 import io
 import json { Json }
 import markup
+import runtime
 import tasks
+import server/config
 import server/jobs
 import server/rules
 import server/saved_state { Tx }
@@ -14,6 +16,7 @@ import ./pages
 import ./protocol { QueueName }
 import ./spool { Document }
 import ./state { Heading, State, database }
+import ./typeset
 import ./volumes { Volume }
 
 data Update { queue: QueueName }
@@ -35,9 +38,24 @@ const options: jobs.Options = jobs.Options {
   limits: tasks.Limits { cpu: :per_slice(1m) },
 }
 
+const memory_for_pieces = 3 << 20  // of a page or a volume, and a line of text with no tabs
+const memory_per_listed_page = 100
+const max_memory_per_heading = 800
+
 // Call this in each change that adds a chapter, or that finds a book's files missing.
 pub fn schedule(edit tx: Tx, queue: QueueName) {
   if Updates {}.count_for(tx, queue) == 0 { Updates {}.add(edit tx, queue, Update { queue }) }
+}
+
+// The store takes jobs until its rows leave too little memory to publish them, so ask this first.
+// The job's own size is left out, since saving it takes over twice as much as publishing it.
+pub fn has_memory_for(documents: [Document]) -> Bool {
+  limit = runtime.read(:memory_limit) else return true
+  total = database.state().chapter_total()
+  needed = memory_for_pieces + total * memory_per_listed_page + typeset.memory_for(documents)
+
+  // With few rows, a shortage is the store's merging of its files, which soon passes.
+  total * max_memory_per_heading + needed < limit / 2 or config.has_memory_for_growth(needed)
 }
 
 // This goes on until the server stops.
@@ -102,6 +120,13 @@ fn run_updates(books: Path) {
 fn book_folder(books: Path, queue: QueueName) -> Path { "{books}/{pages.folder_name(queue)}" }
 fn file_path(folder: Path, file: Str) -> Path { "{folder}/{file}" }
 
+// The names are sorted. A set of them would take three times the memory.
+data Listing { names: List<Text> }
+
+fn Listing.has(self, file: Str) -> Bool {
+  @names.get(@names.partition_point(name => name < file)) == some(file)
+}
+
 // What a book's folder has, once it's been brought up to date.
 data Published { chapter_count: Size, volumes: List<Volume>, has_checked_all: Bool }
 
@@ -124,7 +149,7 @@ fn publish(books: Path, queue: QueueName) -> Published {
 
   // This syncs `books`, so a front page that was just made is there to stay.
   io.make_folders(folder)
-  present = Set.of(io.list_names(folder))
+  present = Listing { names: io.list_names(folder) }
 
   // The doubt is saved, or a later try could take a deleted page's draft as finished.
   var checks_all = book.is_in_doubt
@@ -135,10 +160,10 @@ fn publish(books: Path, queue: QueueName) -> Published {
   }
 
   // A volume is written after its pages. So where it isn't ours, they may be another job's too.
-  var in_our_volumes = Set<Int>()
+  var is_in_our_volume = List.filled(book.chapter_count + 1, false)
   for volume in database.state().known_volumes(queue) {
     if not has_volume(folder, volume) { continue }
-    for number in volume.first..=volume.last { in_our_volumes.add(number) }
+    for number in volume.first..=volume.last { is_in_our_volume[number] = true }
   }
 
   // No page links to one that isn't there yet. Going backward, with the contents last, sees to the
@@ -148,7 +173,7 @@ fn publish(books: Path, queue: QueueName) -> Published {
     // The chapter that used to be the last one is written again if it needs a link to the next.
     is_finished = number < book.published_count and not checks_all
     links = pages.Links.of(number, book.chapter_count)
-    if in_our_volumes.has(number) and (is_finished or has_frame(folder, queue, number, links)) {
+    if is_in_our_volume[number] and (is_finished or has_frame(folder, queue, number, links)) {
       continue
     }
 

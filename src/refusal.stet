@@ -8,6 +8,7 @@ pub table Refusal  | reason: Literal {
   nothing_to_print | "its control file names no data file"
   too_large        | "it's too large"
   too_long         | "a line is too long, or there's no memory for a file"
+  no_memory        | "there wouldn't be the memory to publish it"
   too_many_files   | "it has too many files"
   repeated_file    | "two of its data files have the same name"
   contested_file   | "it names a data file that another job is still waiting to print"

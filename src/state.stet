@@ -116,6 +116,8 @@ spec fn State.new_turns_follow(self, earlier: State) -> Bool {
 
 pub fn State.queues(self) -> List<QueueName> { @books.all().keys() }
 
+pub fn State.chapter_total(self) -> Size { @headings.size() }
+
 // A queue that has never had a job has an empty book.
 pub fn State.book(self, queue: QueueName) -> Book { @books.get(queue) else Book {} }
 

@@ -199,6 +199,7 @@ fn save(queue: QueueName, job: Job) {
 
   claim saved_state.Database.change.calls.size <= 1
 
+  if not publisher.has_memory_for(job.documents) { fail Refusal.no_memory }
   database.change(rules.no_caller(), (state, tx) => {
     // That change saves nothing else, and has the chapter's pages written.
     claim any Clock.now() returned now {

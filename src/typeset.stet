@@ -48,6 +48,22 @@ pub fn typeset<E>(documents: [Document], add: fn(Str, Bool) fails E) fails E {
   }
 }
 
+// Returns what the columns of the job's tabs can take. A pass has three layers beside the line, and
+// one of those may be copied as it grows.
+pub fn memory_for(documents: [Document]) -> Int {
+  var most_tabs = 0
+  for document in documents {
+    if not document.contents.has('\t') { continue }
+    var tabs = 0
+    for byte in document.contents {
+      if byte == '\t' { tabs += 1 } else if byte is '\n' | '\r' { tabs = 0 }
+      most_tabs = max(most_tabs, tabs)
+    }
+  }
+
+  min(most_tabs, max_pass_size) * tab_width * 5 * 4  // A column is four bytes.
+}
+
 // The text that hasn't been passed on yet.
 type Paper { piece: Text = "", starts_sheet: Bool = true }
 

@@ -1,5 +1,5 @@
 import ./control { Format }
-import ./whole_text { typeset_whole }
+import ./whole_text { plain_files, typeset_whole }
 
 fn plain(contents: [u8]) -> Text { typeset_whole(contents, :plain) }
 
@@ -77,6 +77,12 @@ test "text that's too wide for any printer is kept, but isn't overprinted" {
   expect plain("x\r{widest}\u{8}y\rx\n") == "{widest[1..]}y\n"
   expect plain("x\r{widest}\u{8}y \rx\n\nnext\n") == "x\n{widest}y\nx\n\nnext\n"
   expect plain("one\n{widest}xxx\r\n{" ".repeat(65 << 10)}\ntwo\n") == "one\n{widest}xxx\n\ntwo\n"
+}
+
+test "only the tabs of a file's widest line count toward its memory" {
+  report = "a\tb\tc{each("\n", "\r")}".repeat(10_000)
+  expect memory_for(plain_files([report, "no tabs"])) == memory_for(plain_files(["\t\t"]))
+  expect memory_for(plain_files([report, "\t".repeat(100_000)])) == 10 << 20
 }
 
 // `typeset_whole` checks each piece's size.

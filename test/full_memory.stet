@@ -43,7 +43,7 @@ fn main() {
   port = settings.port("PORT") else panic("PORT isn't set")
   server = start_with_memory(port, "32M")
   while print_batch(port) catch _ { false } {}
-  if saved_count(port, "full") < 20_000 { panic("the server stopped taking jobs too soon") }
+  if saved_count(port, "full") < 15_000 { panic("the server stopped taking jobs too soon") }
   wait_for_book(port, "full")
 
   // These are small, but take megabytes to typeset or to put in a volume.
