@@ -69,7 +69,7 @@ type Paper { piece: Text = "", starts_sheet: Bool = true }
 
 fn Paper.is_blank(self) -> Bool { @starts_sheet and @piece.is_empty() }
 
-fn Paper.put<E>(edit self, char: Char, add: fn(Str, Bool) fails E) fails E {
+inline fn Paper.put<E>(edit self, char: Char, add: fn(Str, Bool) fails E) fails E {
   if @piece.size + char.utf8_size() > max_piece_size {
     add(@piece, @starts_sheet)
     @piece.clear()
