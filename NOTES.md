@@ -39,7 +39,7 @@ None.
 - A data file is refused if one of the same name is still waiting on that connection. So is a
   control file that names a data file which a waiting control file also names.
 - A job with no name is "Untitled". A title, an owner or a host is cut to 200 bytes. Times are in UTC.
-- A byte order mark at the start of a file is dropped.
+- UTF-8's byte order mark at the start of a file is dropped.
 - A tab moves to the next stop, and there's one every eight columns.
 - Control characters that move neither the paper nor the carriage are dropped, and so are blank
   pages, and blank lines at the top and bottom of a page.

@@ -111,6 +111,12 @@ It also has these limits:
   a spare copy or another job's, since no server could tell.
 - A slow sender keeps its place, unless it's silent for five minutes. There's no time limit for a
   whole job, so a few slow senders can keep others out.
+- A control file's names for its data files must match theirs exactly, in case too. Otherwise the job
+  is incomplete, though each file is acknowledged, and it leaves no chapter and no line in the log.
+- The queues `LPT1`, `PRN` and `AUX` keep their folder names, which Windows reserves, so a copy of
+  `books` may fail there.
+- `books` can't be a link to another disk, though the whole data folder can. Jobs would be saved, but
+  no page would be written.
 
 ## How text is read
 **Code pages.** Each line of a file is read as UTF-8, or as Windows-1252 if any of it isn't UTF-8.
@@ -146,6 +152,12 @@ or under FORTRAN's `+`. These overstrikes are understood:
 No others are. After a backspace the later character wins, so a slashed `7` reads as `/`. After a CR
 or `+`, text that would hide other text gets a line of its own, even if it's a slash over a zero. A
 run of more than 64 KiB with no CR, line break or form feed is shown as it is, with no overprinting.
+
+**Limits.** These can change how a report reads, with no warning:
+- The record separator (1E) is dropped, so the text on both sides of one is joined.
+- One LF anywhere in a file stops CR from ending its lines, so those lines overprint each other.
+- Only the ESC of an escape sequence is dropped, so its digits can join a figure.
+- UTF-16 isn't read, and only UTF-8's byte order mark is dropped.
 
 ## What's proved, and what's tested
 The numbers are those of the rules in NOTES.md. The proofs take the word of Stet's libraries for the

@@ -1,4 +1,6 @@
 # Reviews
+All five bugs below have been fixed, and the owner has settled the questions. README.md and NOTES.md
+say what holds today.
 
 ## 2027-01-07, at aa0cf43
 Two bugs were seen in the built server. Both take someone's deleting or replacing files in the data
