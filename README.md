@@ -43,9 +43,9 @@ the next chapter of any book, or at the next start. So does a book whose content
 deleted. Meanwhile its entry stays, and a name or a title whose page is missing is plain text. Each
 start brings back every other missing page and volume too, so it's safe to delete `books`.
 
-Books from before there was a front page get their entries and links when the server next starts.
 The order is that of the jobs, whatever the clock said, so the times may not be in order. Books whose
 last jobs were saved by an earlier program come below the rest, and go by their times, then by name.
+Those from before there was a front page get their entries and links when the server next starts.
 
 ## Getting a book onto an e-reader
 A book's folder has `volume-0001.epub`, `volume-0002.epub` and so on, and its contents page links to
@@ -85,6 +85,9 @@ chapters that were printed after the copy was made. Later pages and volumes are 
 so are the folders of books that are no longer saved, but they aren't listed, and each is overwritten
 when a new chapter or volume takes its name. To keep those reports, copy `books` before you start.
 The commands above copy a leftover volume too, unless you delete it.
+
+A start only reads the two ends of each chapter's page and the last bytes of each volume, and goes
+further where those are wrong. So if you've edited or damaged the middle of one, delete it.
 
 ## The protocol
 | Command | What happens |
