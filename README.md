@@ -30,22 +30,22 @@ For jobs of 16 MiB, give it at least 512 MB of memory. Saving one takes about te
 and the store can briefly need 500 MB to merge a few dozen of them.
 
 ## The front page
-`books/index.html` has an entry for each book, and the one that was printed to last comes first:
+`books/index.html` is titled `Books`. It has an entry for each book, or else says "No books yet." The
+book that was printed to last comes first:
 
     reports
     2 chapters, last printed 2027-01-06 at 14:35 UTC: Stock
 
-The name leads to the book's contents, where `All books` leads back, and the title leads to its last
-chapter. The links work wherever you copy the whole `books` folder.
+The name leads to the book's contents, where `All books` above the heading leads back, and the title
+leads to its last chapter. The links work wherever you copy the whole `books` folder.
 
-The page is brought up to date just after a job is acknowledged. If it's deleted, it comes back with
-the next chapter of any book, or at the next start. So does a book whose contents or last chapter is
-deleted. Meanwhile its entry stays, and a name or a title whose page is missing is plain text. Each
-start brings back every other missing page and volume too, so it's safe to delete `books`.
+Each start brings back every page and volume that's missing or wrong, so it's safe to delete `books`.
+Meanwhile a book's entry stays, and a name or a title whose page is missing is plain text.
 
 The order is that of the jobs, whatever the clock said, so the times may not be in order. Books whose
-last jobs were saved by an earlier program come below the rest, and go by their times, then by name.
-Those from before there was a front page get their entries and links when the server next starts.
+last jobs were saved by an earlier program come below the rest, and go by their times, then by name
+in ASCII order. A time is kept to the microsecond, or the millisecond if it's from before the front
+page. Those from before there was a front page get their entries and links when the server next starts.
 
 ## Getting a book onto an e-reader
 A book's folder has `volume-0001.epub`, `volume-0002.epub` and so on, and its contents page links to
@@ -70,8 +70,7 @@ the last volume grows. A newer copy has the same identifier, so the reader knows
 Each chapter and each sheet starts a new page, in fixed-width type. A line that's too wide for the
 screen wraps, so a wide report reads best with small type, or with the reader turned sideways.
 
-A deleted volume comes back with the book's next chapter, or at the next start. A book from before
-there were volumes gets them at the next start, and volumes from before they had fingerprints are
+A book from before there were volumes gets them at the next start, and volumes from before they had fingerprints are
 written again then, once, with the same identifiers. After that, the earlier program won't start on
 the same data.
 
@@ -196,12 +195,12 @@ Proved:
   never empty and has no slash or dot. While it serves, the server writes only to the store, to the
   front page and to the folder of the book that it's publishing. Making a path from a folder's name
   and a file's is only tested.
-- **Placing a chapter in a volume loses none and moves none (9).** It goes at the end of the last
+- **Placing a chapter in a volume loses none and moves none (5).** It goes at the end of the last
   volume, or begins a new one just when the limits say so. The volumes' chapters stay numbered from
   1 with no gap or overlap. Measuring a chapter and saving its place are only tested.
-- **A new chapter comes after all of the others, whatever the clock says (15).** Each is saved with a
+- **A new chapter comes after all of the others, whatever the clock says (12).** Each is saved with a
   turn, which is higher than that of every earlier chapter in any book.
-- **Sorting the front page's entries loses none and repeats none (11).** The one with the highest
+- **Sorting the front page's entries loses none and repeats none (10).** The one with the highest
   turn comes first. Older books, which have none, go by time and then by name. Finding the books,
   their counts, their last chapters and those chapters' turns is only tested.
 
@@ -220,12 +219,12 @@ Only tested:
   overstrikes.
 - That no page links to a missing page or volume while jobs arrive, even if the power fails (8), and
   that complete contents aren't written again.
-- That each chapter reaches its volume whole (9), in older books too, and that a volume is complete
-  at every moment (10) and isn't written without need.
-- That a book has just its saved jobs (13), whichever copies of them and of `books` are put back.
-- That the front page catches up with every book (11), despite several senders, a crash, a power
+- That each chapter reaches its volume whole (5), in older books too, and that a volume is complete
+  at every moment (9) and isn't written without need.
+- That a book has just its saved jobs (5), whichever copies of them and of `books` are put back.
+- That the front page catches up with every book (10), despite several senders, a crash, a power
   failure or a full disk, that it comes back if it's deleted, and that it's never written with a link
-  to a missing page (14).
+  to a missing page (8).
 - That deleted pages and volumes come back, and that a start with nothing wrong writes none.
 - That older books get their entries and links, with no chapter or volume written again.
 - What's in a volume, and how a long chapter is divided. test/volumes.py reads volumes with Python's
@@ -237,4 +236,4 @@ Only tested:
   of chapters refuses the jobs that it couldn't publish.
 - The limits on sizes, files, silence, senders, books and chapters.
 - That the log names no job or queue, and that other users can't read the files, the front page
-  among them (12).
+  among them (11).
