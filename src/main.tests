@@ -411,27 +411,31 @@ fn page_files(chapter_count: Size) -> List<Text> {
   })
 }
 
-// Returns none if the page isn't there.
-fn links_of(file: Str) -> Set<Text>? {
-  html = try read_file("data/books/lp/{file}")
-  Set.of(html.split_text("href='./")[1..].map(link => copy link.cut('\'').0))
+// Returns where a page's links lead, within its own folder. A missing page has none.
+fn links_of(path: Str) -> List<Text> {
+  html = read_file("data/books/{path}") else return []
+  html.split_text("href='./")[1..].map(link => copy link.cut('\'').0)
 }
 
 // Returns each page and link, in a book of up to this many chapters, that leads to a missing page.
-fn broken_links(max_count: Size) -> List<(Text, Text)> {
-  var broken = List<(Text, Text)>()
+fn dead_book_links(max_count: Size) -> List<(Text, Text)> {
+  var dead = List<(Text, Text)>()
   for file in page_files(max_count) {
-    for link in links_of(file) else continue {
-      if read_file_bytes("data/books/lp/{link}") is none { broken.push((file, link)) }
+    for link in links_of("lp/{file}") {
+      if is_missing("lp/{link}") { dead.push((file, link)) }
     }
   }
 
-  if read_file("data/books/lp/index.html") is not none and read_file(front_path) is none {
-    broken.push(("index.html", "../index.html"))
+  if not is_missing("lp/index.html") and is_missing("index.html") {
+    dead.push(("index.html", "../index.html"))
   }
 
-  broken
+  dead
 }
+
+fn dead_front_links() -> List<Text> { links_of("index.html").filter(link => is_missing(link)) }
+
+fn is_missing(path: Str) -> Bool { read_file_bytes("data/books/{path}") is none }
 
 // The contents are read first, since a volume may be ahead of them.
 fn are_listed_in_volumes() -> Bool {
@@ -439,14 +443,30 @@ fn are_listed_in_volumes() -> Bool {
   listed <= (volume_ranges().last()?.1 else 0)
 }
 
-// Runs `scene`, and checks the links and the volumes between every two files that are written
-// meanwhile.
-fn watch_links(max_count: Size, scene: concurrent fn()) {
+// Runs `scene`. From when `has_begun` is first true, this calls `check` between every two files
+// that are written.
+fn watch(
+  scene: concurrent fn(),
+  check: concurrent fn(),
+  has_begun: concurrent fn() -> Bool = at_once,
+) {
   set_disk_fault(:slow(100ms))  // Each page has to be synced, so it takes longer than that.
   tasks.cancel_when(scene, () => {
-    while tasks.sleep(50ms) is :woke {
-      expect broken_links(max_count) == [] and are_listed_in_volumes()
+    var is_watching = false
+    loop {
+      is_watching = is_watching or has_begun()
+      if is_watching { check() }
+      if tasks.sleep(50ms) is not :woke { return }
     }
+  })
+}
+
+fn at_once() -> Bool { true }
+
+// Runs `scene`, and checks the links and the volumes of the book `lp` meanwhile.
+fn watch_book(max_count: Size, scene: concurrent fn()) {
+  watch(scene, () => {
+    expect dead_book_links(max_count) == [] and are_listed_in_volumes()
   })
 }
 
@@ -454,7 +474,7 @@ test "while jobs arrive, no page links to one that isn't there yet" {
   with_server(() => {
     print_many(1)
     wait(1s)
-    watch_links(7, () => {
+    watch_book(7, () => {
       print_many(6)
       wait(10s)
     })
@@ -467,7 +487,6 @@ test "in a new, an old or a deleted book, a power failure neither breaks a link 
   set_time_limit(120s)
   (old_count, is_deleted) = each((0, false), (1, false), (3, true))
   until_failure = 200ms * each(0..14)
-  files = page_files(4)
   with_server(() => {
     print_many(old_count)
     wait(1s)
@@ -477,7 +496,7 @@ test "in a new, an old or a deleted book, a power failure neither breaks a link 
       remove_file(front_path)
     }
 
-    watch_links(4, () => {
+    watch_book(4, () => {
       print_many(4 - old_count)
       wait(until_failure)
       power_loss()
@@ -485,12 +504,8 @@ test "in a new, an old or a deleted book, a power failure neither breaks a link 
       wait(10s)
     })
 
-    expect read_book() == List.filled(4, ("report", "text")) and volume_ranges() == [(1, 4)]
-    expect read_front_page() == [("lp", 4, "report")]
-    for number in 1..=4 {
-      neighbors = [0, number - 1, number + 1].filter(i => i <= 4).map(i => copy files[i])
-      expect links_of(files[number]) == some(Set.of(neighbors))
-    }
+    expect_whole_book(List.filled(4, ("report", "text")))
+    expect volume_ranges() == [(1, 4)] and read_front_page() == [("lp", 4, "report")]
   })
 }
 
@@ -577,13 +592,13 @@ test "a volume that's deleted or cut short comes back with the same bytes" {
 test "an aborted job changes no volume" {
   with_server(() => {
     expect print("a", "one") and read_book().size == 1
-    writes = count_writes_containing("lp, volume")
+    writes = book_writes().volumes
     begin("vax")
     send_file("vax", control_file("Jaborted\nfdfA\nfdfB\n"))
     send_file("vax", data_file("dfA", "aborted text"))
     expect send("vax", abort) == accepted
     wait(1m)
-    expect count_writes_containing("lp, volume") == writes and volume_ranges() == [(1, 1)]
+    expect book_writes().volumes == writes and volume_ranges() == [(1, 1)]
   })
 }
 
@@ -642,12 +657,7 @@ test "an older book gets its volumes and links at the next start, and only then"
     expect volume_ranges() == [(1, 100), (101, 150)]
     expect page("lp/index.html").contains(">Volume 1: chapters 1–100<")
     expect page("lp/index.html").contains(">Volume 2: chapters 101–150<")
-
-    written = (count_writes_containing("lp, volume"), count_writes_containing("<!doctype"))
-    send_sigterm()
-    start([])
-    wait(1m)
-    expect (count_writes_containing("lp, volume"), count_writes_containing("<!doctype")) == written
+    expect_idle_restart()
   })
 }
 
@@ -671,12 +681,12 @@ test "a volume that was written just before a kill isn't written again" {
     expect print("b", "two")
     while volume_ranges() != [(1, 2)] { wait(10ms) }
 
-    writes = count_writes_containing("lp, volume")
+    writes = book_writes().volumes
     kill()
     expect page("lp/index.html").count("<li>") == 1
     start([])
     wait(1m)
-    expect read_book().size == 2 and count_writes_containing("lp, volume") == writes
+    expect read_book().size == 2 and book_writes().volumes == writes
   })
 }
 
@@ -804,16 +814,13 @@ test "a deleted front page comes back with any book's next chapter, or at the ne
     expect print("three", "text", "older")
     expect read_front_page() == [("older", 2, "three"), ("newer", 1, "two")]
 
-    remove_file(front_path)
-    send_sigterm()
-    start([])
+    while_stopped(() => remove_file(front_path))
     expect read_front_page() == [("older", 2, "three"), ("newer", 1, "two")]
   })
 }
 
 // The earlier program's contents were the same, but for this link.
 fn make_books_older(folders: [Str]) {
-  send_sigterm()
   remove_file(front_path)
   for folder in folders {
     older =
@@ -829,13 +836,15 @@ test "older books get their entries and links at the next start, and nothing els
     print_many(150)
     expect print("Sales", "text", "b")
     wait(1m)
-    make_books_older(["lp", "b"])
+    written = while_stopped(() => {
+      make_books_older(["lp", "b"])
+      book_writes()
+    })
 
-    written = (count_writes_containing(", volume"), count_writes_containing("Contents of"))
-    start([])
     wait(1m)
     expect read_front_page() == [("b", 1, "Sales"), ("lp", 150, "report")]
-    expect (count_writes_containing(", volume"), count_writes_containing("Contents of")) == written
+    expect book_writes().chapter_pages == written.chapter_pages
+    expect book_writes().volumes == written.volumes
   })
 }
 
@@ -843,6 +852,7 @@ test "whatever fails as the server starts, an older book gets its entry and its 
   set_time_limit(120s)
   with_server(() => {
     expect print("Sales", "text") and read_book().size == 1
+    send_sigterm()
     make_books_older(["lp"])
     simulate(() => {
       start([])
@@ -858,11 +868,12 @@ test "whatever fails as the server starts, an older book gets its entry and its 
 test "a book whose contents were deleted is whole again at the next start" {
   with_server(() => {
     expect print("a", "one") and print("b", "two") and read_book().size == 2
-    send_sigterm()
-    for file in page_files(2) { remove_file("data/books/lp/{file}") }
+    while_stopped(() => {
+      for file in page_files(2) { remove_file("data/books/lp/{file}") }
+    })
 
-    start([])
-    expect read_front_page() == [("lp", 2, "b")] and read_book() == [("a", "one"), ("b", "two")]
+    expect read_front_page() == [("lp", 2, "b")]
+    expect_whole_book([("a", "one"), ("b", "two")])
     expect page("lp/chapter-0001.html").contains("Next")
     expect page("lp/chapter-0002.html").contains("Previous")
   })
@@ -901,20 +912,13 @@ test "the front page never links to a page that's still to be written" {
   with_server(() => {
     expect print("one", "text", "other") and read_front_page().size == 1
     remove_file(front_path)
-    set_disk_fault(:slow(100ms))
-    tasks.cancel_when(
+    watch(
       () => {
         expect print("two", "text", "other")
         print_many(6)
         wait(20s)
       },
-      () => {
-        while tasks.sleep(50ms) is :woke {
-          for link in (read_file(front_path) else continue).split_text("href='./")[1..] {
-            expect read_file("data/books/{link.cut('\'').0}") is not none
-          }
-        }
-      },
+      () => { expect dead_front_links() == [] },
     )
 
     expect read_front_page() == [("lp", 6, "report"), ("other", 2, "two")]
@@ -965,9 +969,15 @@ fn while_stopped<R>(work: fn() -> R) -> R {
   answer
 }
 
-// Counts the writes of pages and volumes.
-fn book_writes() -> (Int, Int) {
-  (count_writes_containing("<!doctype"), count_writes_containing(", volume"))
+// How many have been written so far. The `chapter_pages` are among the `pages`.
+data Writes { pages: Int, chapter_pages: Int, volumes: Int }
+
+fn book_writes() -> Writes {
+  Writes {
+    pages: count_writes_containing("<!doctype"),
+    chapter_pages: count_writes_containing("Contents of"),
+    volumes: count_writes_containing(", volume"),
+  }
 }
 
 fn expect_idle_restart() {
@@ -1036,14 +1046,14 @@ test "a volume from before there were fingerprints is written again once, and no
     bytes = whole[volume_path(1)]
     older = concat([bytes[..bytes.size - 84], [16, 0], "Chapters 1 to 2."])
     expect open_volume(older).id == read_volumes()[0].id
-    send_sigterm()
-    write_file(volume_path(1), older)
-    expect run_command("", program: "forget fingerprints").exit_code == 0
+    written = while_stopped(() => {
+      write_file(volume_path(1), older)
+      expect run_command("", program: "forget fingerprints").exit_code == 0
+      book_writes()
+    })
 
-    (page_writes, _) = book_writes()
-    start([])
     wait(1m)
-    expect copy_of(:books_folder) == whole and book_writes().0 == page_writes
+    expect copy_of(:books_folder) == whole and book_writes().pages == written.pages
     expect_idle_restart()
   })
 }
@@ -1054,7 +1064,7 @@ fn expect_whole_book(chapters: [(Text, Text)]) {
   files = page_files(chapters.size)
   for number in 1..=chapters.size {
     neighbors = [0, number - 1, number + 1].filter(i => i < files.size).map(i => copy files[i])
-    expect links_of(files[number]) == some(Set.of(neighbors))
+    expect Set.of(links_of("lp/{files[number]}")) == Set.of(neighbors)
     expect page("lp/{files[number]}").contains("<h1>{number}. {chapters[number - 1].0}</h1>")
   }
 
@@ -1100,25 +1110,16 @@ test "whichever copies are put back, a book has just its saved jobs" {
 
 // ## Deleted books
 
-fn dead_front_links() -> List<Text> {
-  links = (read_file(front_path) else "").split_text("href='./")[1..].map(it => copy it.cut('\'').0)
-  links.filter(link => read_file("data/books/{link}") is none)
-}
-
 // Runs `scene`, and checks each front page that's written meanwhile.
 fn watch_front_page(book_count: Size, scene: concurrent fn()) {
   earlier = read_file(front_path)
-  set_disk_fault(:slow(100ms))  // Each page has to be synced, so it takes longer than that.
-  tasks.cancel_when(scene, () => {
-    while read_file(front_path) == earlier {
-      if tasks.sleep(50ms) is not :woke { return }
-    }
-
-    loop {
+  watch(
+    scene,
+    () => {
       expect dead_front_links() == [] and page("index.html").count("<li>") == book_count
-      if tasks.sleep(50ms) is not :woke { return }
-    }
-  })
+    },
+    has_begun: () => read_file(front_path) != earlier,
+  )
 }
 
 test "24 deleted books come back after one job or a start, with no dead link meanwhile" {
@@ -1157,14 +1158,6 @@ test "an older copy of the books is brought up to date at the next start" {
   })
 }
 
-test "a deleted last chapter comes back at the next start" {
-  with_server(() => {
-    expect print("a", "one") and print("b", "two") and read_book().size == 2
-    while_stopped(() => remove_file("data/books/lp/chapter-0002.html"))
-    expect_whole_book([("a", "one"), ("b", "two")])
-  })
-}
-
 fn files_of_lp() -> Files {
   var files = copy_of(:books_folder)
   files.retain((path, _) => path.starts_with("data/books/lp/"))
@@ -1192,6 +1185,7 @@ test "whichever of a book's files are deleted, they come back, and no new link l
 
     if is_stopped or deleted.has("index.html") or deleted.has("chapter-0002.html") {
       expect files_of_lp() == whole
+      expect_whole_book([("a", "one"), ("b", "two")])
     }
 
     expect dead_front_links() == [] and page("index.html").count("<a href") == 4
@@ -1215,12 +1209,14 @@ test "whatever else a page is replaced by, the next start puts it back and write
       "",
     ]
 
-    send_sigterm()
-    write_file(path, wrong[change])
-    (page_writes, volume_writes) = book_writes()
-    start([])
+    written = while_stopped(() => {
+      write_file(path, wrong[change])
+      book_writes()
+    })
+
     wait(10s)
-    expect files_of_lp() == whole and book_writes() == (page_writes + 1, volume_writes)
+    expect files_of_lp() == whole
+    expect book_writes().pages == written.pages + 1 and book_writes().volumes == written.volumes
   })
 }
 
