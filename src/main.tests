@@ -1,53 +1,30 @@
 // These tests run the real main on a simulated network, disk and clock.
-import server/scenarios {
-  checkpoint, close, count_writes_containing, kill, main_host, move_clock, power_loss, send_sigterm,
-  set_disk_fault, start, write_bytes, read_file, read_file_bytes, remove_file, run_command, wait,
-  write_bytes_until, write_file,
-}
 import server/rules
+import server/scenarios {
+  checkpoint, close, count_writes_containing, kill, main_host, move_clock, power_loss, read_file,
+  read_file_bytes, remove_file, run_command, send_sigterm, set_disk_fault, start, wait, write_bytes,
+  write_file,
+}
 import ./control { Control }
-import ./reader { Opened, open_volume }
+import ./reader { open_volume }
 import ./spool { Document, Job }
 import ./volumes { Volume }
+import ./scenes/books {
+  between, dead_front_links, expect_whole_book, front_path, page, page_files, read_book,
+  read_front_page, read_volumes, volume_path, volume_ranges, watch, watch_book, watch_front_page,
+}
+import ./scenes/data_folder {
+  Files, book_writes, copy_of, expect_idle_restart, files_of_lp, put_back, while_stopped,
+}
+import ./scenes/sender {
+  abort, accepted, ask, begin, chapter_count, control_file, data_file, job, print, print_many,
+  refused, send, send_file,
+}
 
 with scenarios
 
 fn with_server(scenario: fn()) {
   scenarios.run(main, settings: ["--listen", "127.0.0.1:8090", "--data", "data"], scenario)
-}
-
-// Sends a command on a new connection, and returns what the server says before it hangs up.
-fn ask(command: Str) -> Text {
-  reply = write_bytes("asker", "{command}\n", 1s)
-  expect reply.is_closed()
-  close("asker")
-  reply.bytes().utf8_lossy()
-}
-
-fn chapter_count(queue: Str = "lp") -> Int? { (try ask("\u{3}{queue}").words().get(5)).to_int() }
-
-const accepted = "\u{0}"
-const refused = "\u{1}"
-const abort = "\u{1}\n"
-
-// Sends bytes on the named connection, which stays open, and returns the reply.
-fn send(connection: Str, bytes: [u8]) -> Text {
-  write_bytes(connection, bytes, 10s).bytes().utf8_lossy()
-}
-
-fn begin(connection: Str, queue: Str = "lp") {
-  expect send(connection, "\u{2}{queue}\n") == accepted
-}
-
-// These are a subcommand and its file, as they're sent.
-fn control_file(contents: Str) -> Text { "\u{2}{contents.size} cfA001vax\n{contents}\u{0}" }
-fn data_file(name: Str, contents: Str) -> Text { "\u{3}{contents.size} {name}\n{contents}\u{0}" }
-
-// Sends a file as lpr does, waiting for each acknowledgement.
-fn send_file(connection: Str, file: Str) {
-  (line, contents) = file.cut('\n')
-  expect send(connection, "{line}\n") == accepted
-  expect send(connection, contents else panic("a file follows its line")) == accepted
 }
 
 test "a queue never has jobs to list, start or remove" {
@@ -177,37 +154,6 @@ test "the log names no job or queue, whether a job is taken or refused" {
 }
 
 // ## The ebook
-
-// A whole job of one file. Every job has the same file names.
-fn job(title: Str, text: Str) -> Text {
-  control_file("Hvax\nPann\nJ{title}\nfdfA\n") + data_file("dfA", text)
-}
-
-// Sends a job on a new connection, and returns whether all of it was acknowledged.
-fn print(title: Str, text: Str, queue: Str = "lp") -> Bool {
-  reply =
-    write_bytes_until(title, "\u{2}{queue}\n{job(title, text)}", 10s, it => it.bytes().size >= 5)
-  close(title)
-  reply.bytes() == accepted.repeat(5)
-}
-
-fn page(path: Str) -> Text {
-  read_file("data/books/{path}") else panic("there's no {path}")
-}
-
-fn between(text: Str, start: Str, end: Str) -> Text {
-  (text.cut_text(start).1 else panic("there's no {start}")).cut_text(end).0
-}
-
-// Follows each link in a book's contents, and returns the chapters' titles and texts.
-fn read_book(folder: Str = "lp") -> List<(Text, Text)> {
-  wait(1s)  // The pages are written in the background.
-  contents = read_file("data/books/{folder}/index.html") else return []
-  contents.lines().filter(line => line.starts_with("<li>")).map(entry => {
-    main = between(page("{folder}/{between(entry, "href='./", "'")}"), "<main>\n", "\n</main>")
-    (between(entry, ".html'>", "</a>"), main.replace("<pre>", "").replace("\n</pre>", ""))
-  })
-}
 
 test "each queue is a book, and each job is a chapter" {
   with_server(() => {
@@ -382,15 +328,6 @@ test "whatever fails, a job is a whole chapter or none, and an acknowledged one 
 
 // ## A backlog of pages
 
-// Sends one-line jobs on one connection, without waiting for each to be acknowledged.
-fn print_many(count: Size) {
-  replies = accepted.repeat(1 + 4 * count)
-  jobs = "\u{2}lp\n{job("report", "text").repeat(count)}"
-  expect write_bytes_until("vax", jobs, 1m, it => it.bytes().size >= replies.size).bytes()
-    == replies
-  close("vax")
-}
-
 test "once the contents list every chapter, they aren't written again" {
   with_server(() => {
     print_many(1)
@@ -399,74 +336,6 @@ test "once the contents list every chapter, they aren't written again" {
     wait(1m)
     expect read_book().size == 31
     expect count_writes_containing("<small>31 chapters</small>") == 1
-  })
-}
-
-// A book's pages are its contents, and then its chapters.
-fn page_files(chapter_count: Size) -> List<Text> {
-  List.filled_by(chapter_count + 1, i => if i == 0 {
-    "index.html"
-  } else {
-    "chapter-{i.zero_pad(4)}.html"
-  })
-}
-
-// Returns where a page's links lead, within its own folder. A missing page has none.
-fn links_of(path: Str) -> List<Text> {
-  html = read_file("data/books/{path}") else return []
-  html.split_text("href='./")[1..].map(link => copy link.cut('\'').0)
-}
-
-// Returns each page and link, in a book of up to this many chapters, that leads to a missing page.
-fn dead_book_links(max_count: Size) -> List<(Text, Text)> {
-  var dead = List<(Text, Text)>()
-  for file in page_files(max_count) {
-    for link in links_of("lp/{file}") {
-      if is_missing("lp/{link}") { dead.push((file, link)) }
-    }
-  }
-
-  if not is_missing("lp/index.html") and is_missing("index.html") {
-    dead.push(("index.html", "../index.html"))
-  }
-
-  dead
-}
-
-fn dead_front_links() -> List<Text> { links_of("index.html").filter(link => is_missing(link)) }
-
-fn is_missing(path: Str) -> Bool { read_file_bytes("data/books/{path}") is none }
-
-// The contents are read first, since a volume may be ahead of them.
-fn are_listed_in_volumes() -> Bool {
-  listed = read_file("data/books/lp/index.html")?.count("<li>") else 0
-  listed <= (volume_ranges().last()?.1 else 0)
-}
-
-// Runs `scene`. From when `has_begun` is first true, this calls `check` between every two files
-// that are written.
-fn watch(
-  scene: concurrent fn(),
-  check: concurrent fn(),
-  has_begun: concurrent fn() -> Bool = at_once,
-) {
-  set_disk_fault(:slow(100ms))  // Each page has to be synced, so it takes longer than that.
-  tasks.cancel_when(scene, () => {
-    var is_watching = false
-    loop {
-      is_watching = is_watching or has_begun()
-      if is_watching { check() }
-      if tasks.sleep(50ms) is not :woke { return }
-    }
-  })
-}
-
-fn at_once() -> Bool { true }
-
-// Runs `scene`, and checks the links and the volumes of the book `lp` meanwhile.
-fn watch_book(max_count: Size, scene: concurrent fn()) {
-  watch(scene, () => {
-    expect dead_book_links(max_count) == [] and are_listed_in_volumes()
   })
 }
 
@@ -510,29 +379,6 @@ test "in a new, an old or a deleted book, a power failure neither breaks a link 
 }
 
 // ## Volumes
-
-fn volume_path(number: Int, folder: Str = "lp") -> Text {
-  "data/books/{folder}/volume-{number.zero_pad(4)}.epub"
-}
-
-// Opens each of a book's volumes.
-fn read_volumes(folder: Str = "lp") -> List<Opened> {
-  var opened = List<Opened>()
-  while read_file_bytes(volume_path(opened.size + 1, folder)) is some(bytes) {
-    opened.push(open_volume(bytes))
-  }
-
-  opened
-}
-
-// Returns the numbers of each volume's first and last chapters, once they're seen to have no gap.
-fn volume_ranges(folder: Str = "lp") -> List<(Int, Int)> {
-  read_volumes(folder).map(volume => {
-    numbers = volume.entries.filter_map(entry => entry.cut('.').0.to_int())
-    expect numbers == List.filled_by(volume.entries.size, i => numbers[0] + i)
-    (numbers[0], numbers[numbers.size - 1])
-  })
-}
 
 test "a book is a volume too, with the headings and the text that its pages have" {
   with_server(() => {
@@ -691,27 +537,6 @@ test "a volume that was written just before a kill isn't written again" {
 }
 
 // ## The front page
-
-const front_path = "data/books/index.html"
-
-// Returns each entry's name, count and title, still escaped, once it's seen to agree with the pages
-// that it links to, and its book to link back.
-fn read_front_page() -> List<(Text, Int, Text)> {
-  wait(1s)
-  page("index.html").lines().filter(line => line.starts_with("<li>")).map(entry => {
-    [_, book, last] = entry.split_text("<a href='./") else panic("an entry has two links")
-    (name, title) = (between(book, "'>", "</a>"), between(last, "'>", "</a>"))
-    (contents, chapter) = (page(book.cut('\'').0), page(last.cut('\'').0))
-    count = contents.count("<li>")
-    expect contents.contains("<a href='../index.html'>All books</a>")
-    expect contents.contains("<h1>{name}</h1>") and chapter.contains("<h1>{count}. {title}</h1>")
-
-    printed = between(chapter, "<small>Printed ", " UTC")
-    expect between(book, "<small>", ": ")
-      == "{count} chapter{if count == 1 { "" } else { "s" }}, last printed {printed} UTC"
-    (name, count, title)
-  })
-}
 
 test "a new server's front page has no books" {
   with_server(() => {
@@ -944,49 +769,6 @@ test "a front page that a full disk held up is written once there's room" {
 
 // ## Restoring the saved jobs
 
-// The data folder is `books`, and the saved jobs, which are everything else.
-type Half = saved_jobs | books_folder
-type Files = Map<Text, List<u8>>
-
-fn Half.has(self, path: Str) -> Bool { path.starts_with("data/books/") == (self is :books_folder) }
-
-fn copy_of(half: Half) -> Files {
-  var files = main_host().edit_disk(disk => copy disk.files)
-  files.retain((path, _) => half.has(path))
-  files
-}
-
-// With no files, this deletes that half.
-fn put_back(half: Half, files: Files) {
-  for path, _ in copy_of(half) { remove_file(path) }
-  for path, bytes in files { write_file(path, bytes) }
-}
-
-fn while_stopped<R>(work: fn() -> R) -> R {
-  send_sigterm()
-  answer = work()
-  start([])
-  answer
-}
-
-// How many have been written so far. The `chapter_pages` are among the `pages`.
-data Writes { pages: Int, chapter_pages: Int, volumes: Int }
-
-fn book_writes() -> Writes {
-  Writes {
-    pages: count_writes_containing("<!doctype"),
-    chapter_pages: count_writes_containing("Contents of"),
-    volumes: count_writes_containing(", volume"),
-  }
-}
-
-fn expect_idle_restart() {
-  written = book_writes()
-  while_stopped(() => {})
-  wait(1m)
-  expect book_writes() == written
-}
-
 test "after a restore, a volume that fills up again has the new chapter and not the old" {
   set_time_limit(120s)
   with_server(() => {
@@ -1058,22 +840,6 @@ test "a volume from before there were fingerprints is written again once, and no
   })
 }
 
-// Checks all that a reader can reach of the book `lp`, which should have these titles and texts.
-fn expect_whole_book(chapters: [(Text, Text)]) {
-  expect read_book() == chapters
-  files = page_files(chapters.size)
-  for number in 1..=chapters.size {
-    neighbors = [0, number - 1, number + 1].filter(i => i < files.size).map(i => copy files[i])
-    expect Set.of(links_of("lp/{files[number]}")) == Set.of(neighbors)
-    expect page("lp/{files[number]}").contains("<h1>{number}. {chapters[number - 1].0}</h1>")
-  }
-
-  volumes = read_volumes()[..page("lp/index.html").count(".epub")]
-  expect volumes.flat_map(it => it.sheets()) == chapters.map(it => "{it.1}\n")
-  expect volumes.flat_map(it => it.entries.map(entry => between(entry, ". ", ",")))
-    == chapters.map(it => copy it.0)
-}
-
 data Backup { chapters: List<(Text, Text)> = [], jobs: Files = Map(), books: Files = Map() }
 
 // The server runs three times. Its saved jobs and its books may each be those that any earlier run
@@ -1110,18 +876,6 @@ test "whichever copies are put back, a book has just its saved jobs" {
 
 // ## Deleted books
 
-// Runs `scene`, and checks each front page that's written meanwhile.
-fn watch_front_page(book_count: Size, scene: concurrent fn()) {
-  earlier = read_file(front_path)
-  watch(
-    scene,
-    () => {
-      expect dead_front_links() == [] and page("index.html").count("<li>") == book_count
-    },
-    has_begun: () => read_file(front_path) != earlier,
-  )
-}
-
 test "24 deleted books come back after one job or a start, with no dead link meanwhile" {
   set_time_limit(120s)
   is_stopped = each(false, true)
@@ -1156,12 +910,6 @@ test "an older copy of the books is brought up to date at the next start" {
     expect read_front_page() == [("lp", 3, "c")]
     expect page("index.html").contains("'./lp/chapter-0003.html'>c</a>")
   })
-}
-
-fn files_of_lp() -> Files {
-  var files = copy_of(:books_folder)
-  files.retain((path, _) => path.starts_with("data/books/lp/"))
-  files
 }
 
 test "whichever of a book's files are deleted, they come back, and no new link leads to one" {
