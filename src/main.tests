@@ -1,7 +1,7 @@
 // These tests run the real main on a simulated network, disk and clock.
 import server/rules
 import server/scenarios {
-  checkpoint, close, count_writes_containing, kill, main_host, move_clock, power_loss, read_file,
+  checkpoint, count_writes_containing, kill, main_host, move_clock, power_loss, read_file,
   read_file_bytes, remove_file, run_command, send_sigterm, set_disk_fault, start, wait, write_bytes,
   write_file,
 }
@@ -17,23 +17,14 @@ import ./scenes/data_folder {
   Files, book_writes, copy_of, expect_idle_restart, files_of_lp, put_back, while_stopped,
 }
 import ./scenes/sender {
-  abort, accepted, ask, begin, chapter_count, control_file, data_file, job, print, print_many,
-  refused, send, send_file,
+  abort, accepted, begin, chapter_count, control_file, data_file, job, print, print_many, refused,
+  send, send_file,
 }
 
 with scenarios
 
-fn with_server(scenario: fn()) {
+pub fn with_server(scenario: fn()) {
   scenarios.run(main, settings: ["--listen", "127.0.0.1:8090", "--data", "data"], scenario)
-}
-
-test "a queue never has jobs to list, start or remove" {
-  with_server(() => {
-    expect ask("\u{3}lp") == "lp is a book of 0 chapters\nno entries\n"
-    expect ask("\u{4}LP ann") == "lp is a book of 0 chapters\nno entries\n"
-    expect ask("\u{1}lp") == ""
-    expect ask("\u{5}lp root 17") == ""
-  })
 }
 
 test "a shutdown doesn't wait for a silent client" {
@@ -43,113 +34,6 @@ test "a shutdown doesn't wait for a silent client" {
     send_sigterm()
     expect since.exit_codes() == [0]
     expect checkpoint().at - since.at < 1000
-  })
-}
-
-// ## Receiving jobs
-
-test "a job becomes a chapter when its last file arrives, and not before" {
-  with_server(() => {
-    begin("vax")
-    send_file("vax", data_file("dfA", "part one"))
-    send_file("vax", control_file("fdfA\nfdfB\n"))
-    expect chapter_count() == 0
-    send_file("vax", data_file("dfB", "part two"))
-    expect chapter_count() == 1
-    expect chapter_count("other") == 0
-  })
-}
-
-test "an abort discards the incomplete job, and keeps the one before it" {
-  with_server(() => {
-    begin("vax")
-    send_file("vax", control_file("Jkept\nfdfA\n"))
-    send_file("vax", data_file("dfA", "kept text"))
-    send_file("vax", control_file("Jaborted\nfdfB\n"))
-    send_file("vax", data_file("dfC", "aborted text"))
-    expect send("vax", abort) == accepted
-
-    // Each of these would complete a job, if the files above were still there.
-    send_file("vax", data_file("dfB", "late text"))
-    send_file("vax", control_file("Jlate\nfdfC\n"))
-    expect chapter_count() == 1
-    expect count_writes_containing("kept") > 0 and count_writes_containing("aborted") == 0
-  })
-}
-
-test "a connection that drops at any byte leaves no trace" {
-  files = [control_file("Jsecret\nfdfA\n"), data_file("dfA", "secret")]
-  with_server(() => {
-    since = checkpoint()
-    for job in [files.join(""), files.reversed().join("")] {
-      for size in 0..job.size {
-        _ = send("vax", "\u{2}payroll\n{job[..size]}")
-        close("vax")
-      }
-    }
-
-    expect chapter_count("payroll") == 0
-    expect since.log_lines().is_empty()
-    expect count_writes_containing("secret") == 0 and count_writes_containing("payroll") == 0
-  })
-}
-
-test "a job that we can't take is refused, and nothing after it is read" {
-  (bytes, acknowledgements, reason) = each(
-    ("\u{4}5 dfA\n", 0, "don't understand"),
-    ("\u{3}0 dfA\n", 0, "given as 0"),
-    ("\u{3}125899906843000 dfA\n", 0, "too large"),
-    ("\u{2}65537 cfA\n", 0, "too large"),
-    ("\u{3}5 {"n".repeat(1_022)}\n", 0, "too long"),
-    ("\u{3}3 dfA\nlonger\u{0}", 1, "doesn't end"),
-    ("\u{2}5 cfA\nodfA\n\u{0}", 1, "isn't text"),
-  )
-
-  with_server(() => {
-    begin("vax")
-    since = checkpoint()
-    reply = write_bytes("vax", "{bytes}{control_file("fdfB\n")}{data_file("dfB", "text")}", 10s)
-    expect reply.bytes() == accepted.repeat(acknowledgements) + refused
-    expect reply.is_closed() and since.was_logged(reason)
-    expect chapter_count() == 0
-  })
-}
-
-test "a queue name that we can't take is refused" {
-  with_server(() => {
-    expect ask("\u{2}{each("two words", "q".repeat(2_000))}") == refused
-  })
-}
-
-type Padding = Int where 0 <= it <= 100_000
-
-test "whatever line follows a job's command, it's accepted or else refused with a reason" (
-  start: List<u8>,
-  padding: Padding,
-) {
-  with_server(() => {
-    begin("vax")
-    since = checkpoint()
-    line = concat([start.filter(byte => byte != '\n'), "n".repeat(padding), "\n"])
-    reply = write_bytes("vax", line, 10s)
-    expect reply.bytes() == if reply.is_closed() { refused } else { accepted }
-    expect since.was_logged("refused a sender") == reply.is_closed()
-  })
-}
-
-test "the log names no job or queue, whether a job is taken or refused" {
-  with_server(() => {
-    since = checkpoint()
-    expect print("secret title", "secret text", "secret-queue")
-    expect ask("\u{2}secret queue") == refused
-    for bytes in ["\u{4}5 secret\n", control_file("Jsecret\nosecret\n"), data_file("secret", "")] {
-      expect ask("\u{2}secret-queue\n{bytes}").ends_with(refused)
-    }
-
-    set_disk_fault(:full)
-    expect ask("\u{2}secret-queue\n{job("secret title", "secret text")}").ends_with(refused)
-    expect since.was_logged("refused a sender") and since.was_logged("can't save a job")
-    expect not since.was_logged("secret")
   })
 }
 
@@ -164,22 +48,6 @@ test "each queue is a book, and each job is a chapter" {
     expect read_book("payroll") == [("Wages", "low")]
     expect page("weather/chapter-0001.html").contains("'./chapter-0002.html'>Next")
     expect page("weather/chapter-0002.html").contains("by ann from vax")
-  })
-}
-
-test "the files may come in any order" {
-  with_server(() => {
-    files = [
-      control_file("JSales\nfdfB\nfdfA\n"),
-      data_file("dfA", "south"),
-      data_file("dfB", "north"),
-    ]
-    begin("vax")
-    for order in [[0, 1, 2], [0, 2, 1], [1, 0, 2], [1, 2, 0], [2, 0, 1], [2, 1, 0]] {
-      for i in order { send_file("vax", files[i]) }
-    }
-
-    expect read_book() == List.filled(6, ("Sales", "north\nsouth"))
   })
 }
 
@@ -201,59 +69,6 @@ test "deleted pages come back with the book's next chapter" {
 }
 
 // ## Senders at the same time, and failures
-
-test "senders that take turns byte by byte, with the same file names, don't mix their text" {
-  with_server(() => {
-    senders = ["ann", "bob", "cat"]
-    for sender in senders { begin(sender) }
-
-    for at in 0..job("ann", "text of ann").size {
-      for sender in senders {
-        _ = write_bytes(sender, job(sender, "text of {sender}")[at..=at], 10ms)
-      }
-    }
-
-    expect read_book() == senders.map(sender => (copy sender, "text of {sender}"))
-  })
-}
-
-test "one sender's files neither complete nor abort another's job" {
-  with_server(() => {
-    for sender in ["ann", "bob"] { begin(sender) }
-
-    send_file("ann", control_file("Jann\nfdfA\n"))
-    send_file("bob", data_file("dfA", "text of bob"))
-    expect send("bob", abort) == accepted
-    expect chapter_count() == 0
-
-    send_file("ann", data_file("dfA", "text of ann"))
-    expect read_book() == [("ann", "text of ann")]
-  })
-}
-
-test "a job that names a waiting job's file is refused, and gets none of its text" {
-  with_server(() => {
-    begin("vax")
-    send_file("vax", control_file("JA\nfdfA\nfdfB\n"))
-    send_file("vax", data_file("dfA", "text of A"))
-
-    since = checkpoint()
-    rest = [control_file("JB\nfdfA\n"), data_file("dfA", "text of B"), data_file("dfB", "more")]
-    reply = write_bytes("vax", rest.join(""), 10s)
-    expect reply.bytes() == accepted + refused
-    expect reply.is_closed() and since.was_logged("another job")
-    expect read_book() == [] and count_writes_containing("text of") == 0
-  })
-}
-
-// With `only: []` there are no faults, and just the order of the server's tasks changes.
-test "jobs that end at the same time each get a chapter" {
-  with_server(() => {
-    results = simulate(only: [], () => tasks.map_index(3, i => print("job {i}", "text {i}")))
-    expect results == [true, true, true]
-    expect read_book().sorted() == List.filled_by(3, i => ("job {i}", "text {i}"))
-  })
-}
 
 test "a chapter that arrives while pages are being written is published too" {
   with_server(() => {
@@ -983,152 +798,5 @@ test "a book that can't come back keeps a plain entry, and doesn't hold up the o
     main_host().edit_disk(disk => disk.denied.clear())
     wait(1m)
     expect read_front_page() == [("stuck", 2, "three"), ("lp", 1, "two")]
-  })
-}
-
-// ## The server against a plain model
-
-// One queue's name begins the other's, and with two file names, jobs often overlap.
-table Sender | queue: Str {
-  ann        | "lp"
-  bob        | "lp"
-  cat        | "lp2"
-}
-
-table Named | files: List<Text> {
-  just_a    | ["dfA"]
-  just_b    | ["dfB"]
-  both      | ["dfB", "dfA"]
-}
-
-type Step = control(Named) | data_a | data_b | abort_job | hang_up | power_cut
-type Steps = List<(Sender, Step)> where it.size <= 30
-
-// What one sender has sent: each job's title and file names, and each file's text.
-data Sent { jobs: List<(Text, List<Text>)> = [], texts: Map<Text, Text> = Map() }
-
-// Removes the job that has all of its files, if there is one, and returns its title and text.
-fn Sent.take_chapter(edit self) -> (Text, Text)? {
-  at = try @jobs.find_where(((_, files)) => files.all(file => @texts.has(file)))
-  (title, files) = @jobs.remove(at)
-  var texts = List<Text>()
-  for file in files {
-    texts.push(@texts.swap_remove(file) else panic("it has this file"))
-  }
-
-  (title, texts.join("\n"))
-}
-
-fn check_against_model(steps: [(Sender, Step)]) {
-  with_server(() => {
-    var connected = Map<Sender, Sent>(), chapters = List<(Text, (Text, Text))>()
-    for i, (sender, step) in steps {
-      if not connected.has(sender) { begin(sender.name, sender.queue) }
-      edit sent = connected.get_or_insert(sender, Sent {})
-      var is_refused = false
-      match step {
-        :control(named) => {
-          is_refused = sent.jobs.any(((_, files)) => files.any(file => named.files.has(file)))
-          lines = named.files.map(file => "f{file}\n").join("")
-          reply = send(sender.name, control_file("Jjob {i}\n{lines}"))
-          expect reply == accepted + if is_refused { refused } else { accepted }
-          sent.jobs.push(("job {i}", named.files))
-        }
-        :data_a | :data_b => {
-          file = if step is :data_a { "dfA" } else { "dfB" }
-          is_refused = sent.texts.has(file)
-          reply = send(sender.name, data_file(file, "text {i}"))
-          expect reply == if is_refused { refused } else { accepted.repeat(2) }
-          sent.texts[file] = "text {i}"
-        }
-        :abort_job => {
-          expect send(sender.name, abort) == accepted
-          sent = Sent {}
-        }
-        :hang_up | :power_cut => {}
-      }
-
-      if step is :power_cut {
-        power_loss()
-        start([])
-        for each_sender, _ in connected { close(each_sender.name) }
-        connected.clear()
-      } else if is_refused or step is :hang_up {
-        close(sender.name)
-        connected.swap_remove(sender)
-      } else if sent.take_chapter() is some(chapter) {
-        chapters.push((sender.queue, chapter))
-      }
-    }
-
-    for queue in ["lp", "lp2"] {
-      book = chapters.filter(it => it.0 == queue).map(it => it.1)
-      expect read_book(queue) == book and chapter_count(queue) == book.size
-      expect read_volumes(queue).flat_map(it => it.sheets()).join("")
-        == book.map(it => "{it.1}\n").join("")
-    }
-
-    // Going back from the newest chapter, each book is listed when it's first met.
-    var entries = List<(Text, Int, Text)>()
-    for (queue, (title, _)) in chapters.reversed() {
-      if entries.any(it => it.0 == queue) { continue }
-      entries.push((queue, chapters.count(it => it.0 == queue), title))
-    }
-
-    expect read_front_page() == entries
-  })
-}
-
-test "whatever three senders do, the books have just the chapters that the rules give" (
-  steps: Steps,
-) {
-  check_against_model(steps)
-}
-
-// Generated steps seldom stay with one sender for long, so here they all do.
-test "whatever one sender does, its book has just the chapters that the rules give" (steps: Steps) {
-  check_against_model(steps.map(((_, step)) => (Sender.ann, step)))
-}
-
-// ## Limits
-
-// A job in pieces, so that a sender can pause between files, in a line, in a file and before its
-// end mark.
-const slow_job: List<Text> = [
-  control_file("Jslow\nfdfA\n"),
-  "\u{3}13 d",
-  "fA\na slow",
-  " report",
-  "\u{0}",
-]
-
-test "a sender may be silent for just under five minutes, again and again" {
-  with_server(() => {
-    begin("vax")
-    var replies = List<u8>()
-    for piece in slow_job {
-      wait(298s)
-      replies.extend(write_bytes("vax", piece, 1s).bytes())
-    }
-
-    expect replies == accepted.repeat(4)
-    expect read_book() == [("slow", "a slow report")]
-  })
-}
-
-test "a sender that's silent for five minutes is cut off, and its job leaves no trace" {
-  sent_count = each(0..slow_job.size)
-  with_server(() => {
-    begin("vax", "payroll")
-    since = checkpoint()
-    _ = write_bytes("vax", slow_job[..sent_count].join(""), 1s)
-    wait(301s)
-    late = write_bytes("vax", slow_job[sent_count..].join(""), 1s)
-    expect late.is_closed() and late.bytes().is_empty()
-    expect chapter_count("payroll") == 0 and since.log_lines().is_empty()
-    expect count_writes_containing("slow") == 0 and count_writes_containing("payroll") == 0
-
-    expect print("again", "all of it", "payroll")
-    expect read_book("payroll") == [("again", "all of it")]
   })
 }
