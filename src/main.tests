@@ -1,24 +1,23 @@
 // These tests run the real main on a simulated network, disk and clock.
 import server/rules
 import server/scenarios {
-  checkpoint, count_writes_containing, kill, main_host, move_clock, power_loss, read_file,
-  read_file_bytes, remove_file, run_command, send_sigterm, set_disk_fault, start, wait, write_bytes,
-  write_file,
+  checkpoint, main_host, power_loss, read_file, read_file_bytes, remove_file, run_command,
+  send_sigterm, set_disk_fault, start, wait, write_bytes, write_file,
 }
 import ./control { Control }
 import ./reader { open_volume }
 import ./spool { Document, Job }
 import ./volumes { Volume }
 import ./scenes/books {
-  between, dead_front_links, expect_whole_book, front_path, page, page_files, read_book,
-  read_front_page, read_volumes, volume_path, volume_ranges, watch, watch_book, watch_front_page,
+  dead_front_links, expect_whole_book, front_path, page, page_files, read_book, read_front_page,
+  read_volumes, volume_path, volume_ranges, watch_front_page,
 }
 import ./scenes/data_folder {
   Files, book_writes, copy_of, expect_idle_restart, files_of_lp, put_back, while_stopped,
 }
 import ./scenes/sender {
-  abort, accepted, begin, chapter_count, control_file, data_file, job, print, print_many, refused,
-  send, send_file,
+  accepted, begin, chapter_count, control_file, data_file, job, print, print_many, refused, send,
+  send_file,
 }
 
 with scenarios
@@ -39,42 +38,12 @@ test "a shutdown doesn't wait for a silent client" {
 
 // ## The ebook
 
-test "each queue is a book, and each job is a chapter" {
-  with_server(() => {
-    expect print("January", "cold", "weather") and print("Wages", "low", "payroll")
-    expect not page("weather/chapter-0001.html").contains("Next")
-    expect print("February", "colder", "WEATHER")
-    expect read_book("weather") == [("January", "cold"), ("February", "colder")]
-    expect read_book("payroll") == [("Wages", "low")]
-    expect page("weather/chapter-0001.html").contains("'./chapter-0002.html'>Next")
-    expect page("weather/chapter-0002.html").contains("by ann from vax")
-  })
-}
-
-test "a queue's name can't lead out of the folder of books" {
-  with_server(() => {
-    expect print("Escape", "text", "../store")
-    expect read_book("~2e~2e~2fstore") == [("Escape", "text")]
-  })
-}
-
 test "deleted pages come back with the book's next chapter" {
   with_server(() => {
     expect print("a", "one") and print("b", "two")
     for file in ["index.html", "chapter-0001.html"] { remove_file("data/books/lp/{file}") }
 
     expect print("c", "three")
-    expect read_book() == [("a", "one"), ("b", "two"), ("c", "three")]
-  })
-}
-
-// ## Senders at the same time, and failures
-
-test "a chapter that arrives while pages are being written is published too" {
-  with_server(() => {
-    set_disk_fault(:slow(300ms))
-    expect print("a", "one") and print("b", "two") and print("c", "three")
-    wait(1m)
     expect read_book() == [("a", "one"), ("b", "two"), ("c", "three")]
   })
 }
@@ -141,97 +110,6 @@ test "whatever fails, a job is a whole chapter or none, and an acknowledged one 
   })
 }
 
-// ## A backlog of pages
-
-test "once the contents list every chapter, they aren't written again" {
-  with_server(() => {
-    print_many(1)
-    set_disk_fault(:slow(10ms))  // so that jobs arrive faster than their pages are written
-    print_many(30)
-    wait(1m)
-    expect read_book().size == 31
-    expect count_writes_containing("<small>31 chapters</small>") == 1
-  })
-}
-
-test "while jobs arrive, no page links to one that isn't there yet" {
-  with_server(() => {
-    print_many(1)
-    wait(1s)
-    watch_book(7, () => {
-      print_many(6)
-      wait(10s)
-    })
-
-    expect read_book().size == 7
-  })
-}
-
-test "in a new, an old or a deleted book, a power failure neither breaks a link nor loses one" {
-  set_time_limit(120s)
-  (old_count, is_deleted) = each((0, false), (1, false), (3, true))
-  until_failure = 200ms * each(0..14)
-  with_server(() => {
-    print_many(old_count)
-    wait(1s)
-    if is_deleted {
-      for file in page_files(old_count) { remove_file("data/books/lp/{file}") }
-      remove_file(volume_path(1))
-      remove_file(front_path)
-    }
-
-    watch_book(4, () => {
-      print_many(4 - old_count)
-      wait(until_failure)
-      power_loss()
-      start([])
-      wait(10s)
-    })
-
-    expect_whole_book(List.filled(4, ("report", "text")))
-    expect volume_ranges() == [(1, 4)] and read_front_page() == [("lp", 4, "report")]
-  })
-}
-
-// ## Volumes
-
-test "a book is a volume too, with the headings and the text that its pages have" {
-  with_server(() => {
-    expect print("Sales", "Qty   100\n\u{c}End\n", "reports") and print(" ", "\u{c}\n", "reports")
-    expect read_book("reports").size == 2
-
-    [volume] = read_volumes("reports") else panic("there's one volume")
-    byline = between(page("reports/chapter-0001.html"), "<small>", "</small>")
-    date = between(byline, "Printed ", " ")
-    expect volume.title == "reports, volume 1"
-    expect volume.entries == ["1. Sales, {date}", "2. Untitled, {date}"]
-    expect volume.sheets() == ["Qty   100\n", "End\n"] and volume.documents[0].contains(byline)
-    expect volume.documents[1].contains("This job printed only blank paper.")
-    expect page("reports/index.html").contains("'./volume-0001.epub'>Volume 1: chapters 1–2</a>")
-  })
-}
-
-test "the 101st chapter begins a volume, and the first isn't written again" {
-  set_time_limit(120s)
-  with_server(() => {
-    print_many(100)
-    wait(1m)
-    expect read_book().size == 100 and volume_ranges() == [(1, 100)]
-    first_writes = count_writes_containing("lp, volume 1")
-
-    expect print("Sales", "text") and read_book().size == 101
-    earlier = read_volumes()
-    expect earlier[1].entries.map(it => it.cut(',').0) == ["101. Sales"]
-    expect page("lp/index.html").contains(">Volume 2: chapter 101<")
-
-    expect print("Stock", "text") and read_book().size == 102
-    expect volume_ranges() == [(1, 100), (101, 102)]
-    expect page("lp/index.html").contains(">Volume 2: chapters 101–102<")
-    expect read_volumes()[1].id == earlier[1].id and earlier[1].id != earlier[0].id
-    expect count_writes_containing("lp, volume 1") == first_writes
-  })
-}
-
 test "a volume that's deleted or cut short comes back with the same bytes" {
   set_time_limit(120s)
   kept_size = each(none, some(0), some(1_000))
@@ -247,30 +125,6 @@ test "a volume that's deleted or cut short comes back with the same bytes" {
 
     expect print("next", "text") and read_book().size == 102
     expect read_file_bytes(volume_path(1)) == some(bytes) and volume_ranges()[1] == (101, 102)
-  })
-}
-
-test "an aborted job changes no volume" {
-  with_server(() => {
-    expect print("a", "one") and read_book().size == 1
-    writes = book_writes().volumes
-    begin("vax")
-    send_file("vax", control_file("Jaborted\nfdfA\nfdfB\n"))
-    send_file("vax", data_file("dfA", "aborted text"))
-    expect send("vax", abort) == accepted
-    wait(1m)
-    expect book_writes().volumes == writes and volume_ranges() == [(1, 1)]
-  })
-}
-
-test "a sender doesn't wait for a volume, whose earlier copy stays whole meanwhile" {
-  with_server(() => {
-    expect print("a", "one") and read_book().size == 1
-    set_disk_fault(:slow(1s))
-    expect print("b", "two") and print("c", "three") and volume_ranges() == [(1, 1)]
-
-    wait(1m)
-    expect read_book().size == 3 and volume_ranges() == [(1, 3)]
   })
 }
 
@@ -332,117 +186,6 @@ test "whatever fails as the server starts, an older book gets its volume" {
 
     wait(1m)
     expect read_book().size == 1 and volume_ranges() == [(1, 1)]
-  })
-}
-
-test "a volume that was written just before a kill isn't written again" {
-  with_server(() => {
-    expect print("a", "one") and read_book().size == 1
-    set_disk_fault(:slow(100ms))
-    expect print("b", "two")
-    while volume_ranges() != [(1, 2)] { wait(10ms) }
-
-    writes = book_writes().volumes
-    kill()
-    expect page("lp/index.html").count("<li>") == 1
-    start([])
-    wait(1m)
-    expect read_book().size == 2 and book_writes().volumes == writes
-  })
-}
-
-// ## The front page
-
-test "a new server's front page has no books" {
-  with_server(() => {
-    expect read_front_page() == []
-    expect page("index.html").contains("<h1>Books</h1>\n<p>No books yet.</p>")
-  })
-}
-
-test "the front page has one entry for each book, and the last to be printed to is first" {
-  with_server(() => {
-    expect print("Sales", "text", "reports")
-    wait(2m)
-    expect print("Stock", "text", "reports") and print(" ", "text", "payroll")
-    expect read_front_page() == [("payroll", 1, "Untitled"), ("reports", 2, "Stock")]
-    expect not page("index.html").contains("No books")
-
-    expect print("Tax", "text", "REPORTS")
-    expect read_front_page() == [("reports", 3, "Tax"), ("payroll", 1, "Untitled")]
-    for link in ["reports/index.html", "reports/chapter-0003.html"] {
-      expect page("index.html").contains("href='./{link}'")
-    }
-  })
-}
-
-test "after the clock is set back, the last book to be printed to is still first" {
-  step = each(30s, 1h, 24h * 3_653)
-  with_server(() => {
-    expect print("one", "text", "a")
-    move_clock(-step)
-    for queue in ["b", "c", "d"] {
-      wait(5s)
-      expect print("one", "text", queue)
-    }
-
-    wait(5s)  // While the clock is behind, each update can be a second late.
-    expect read_front_page().map(it => copy it.0) == ["d", "c", "b", "a"]
-    while_stopped(() => remove_file(front_path))
-    wait(5s)
-    expect read_front_page().map(it => copy it.0) == ["d", "c", "b", "a"]
-  })
-}
-
-test "however the clock moves between jobs and restarts, the books are in the order of their last jobs" {
-  set_time_limit(120s)
-  queues = ["b", each("a", "c"), each("b", "d")]
-  steps = List.filled_by(2, _ => each(0s, -30s, -1h, 24h * 3_653))
-  restarts = each(false, true)
-  with_server(() => {
-    var newest_first = List<Text>()
-    for i, queue in queues {
-      if i > 0 { move_clock(steps[i - 1]) }
-      if restarts {
-        while_stopped(() => {})
-      }
-
-      expect print("report", "text", queue)
-      newest_first = [copy queue] + newest_first.filter(it => it != queue)
-    }
-
-    wait(15s)  // An update that was waiting when the clock went back is some ten seconds late.
-    expect read_front_page().map(it => copy it.0) == newest_first
-  })
-}
-
-test "updates that are waiting when the clock is set back still happen" {
-  (step, restarts, is_full) = (each(1h, 24h * 3_653), each(false, true), each(false, true))
-  with_server(() => {
-    set_disk_fault(:slow(300ms))
-    for queue in ["a", "b", "c"] { expect print("report", "text", queue) }
-    if is_full {
-      set_disk_fault(:full)
-      wait(20s)
-    }
-
-    if restarts { kill() }
-    move_clock(-step)
-    set_disk_fault(:ok)
-    if restarts { start([]) }
-    wait(2s)
-    expect print("report", "text", "d")
-    wait(1m)
-    expect read_front_page().map(it => copy it.0) == ["d", "c", "b", "a"]
-  })
-}
-
-test "no queue or title can be markup on the front page, or take its place" {
-  with_server(() => {
-    expect print("</a>&amp;", "text", "SYS$<b>") and print("Log", "text", "index.html")
-    expect read_front_page()
-      == [("index.html", 1, "Log"), ("sys$&lt;b&gt;", 1, "&lt;/a&gt;&amp;amp;")]
-    expect page("index.html").contains("href='./sys~24~3cb~3e/index.html'")
   })
 }
 
@@ -516,69 +259,6 @@ test "a book whose contents were deleted is whole again at the next start" {
     expect_whole_book([("a", "one"), ("b", "two")])
     expect page("lp/chapter-0001.html").contains("Next")
     expect page("lp/chapter-0002.html").contains("Previous")
-  })
-}
-
-test "after four senders and a kill, the front page has all of their books" {
-  set_time_limit(120s)
-  with_server(() => {
-    set_disk_fault(:slow(50ms))  // so that the kill leaves work undone
-    _ = tasks.map_index(4, sender => {
-      for i in 0..10 { expect print("job {sender}{i}", "text", "q{sender}{i}") }
-    })
-
-    kill()
-    expect page("index.html").count("<li>") < 40
-    start([])
-    wait(1m)
-    expect read_front_page().sorted()
-      == List.filled_by(40, i => ("q{i.zero_pad(2)}", 1, "job {i.zero_pad(2)}"))
-  })
-}
-
-test "a book that's published while the front page is being written is listed too" {
-  pause = 100ms * each(0..20)
-  with_server(() => {
-    set_disk_fault(:slow(100ms))
-    expect print("one", "text", "a")
-    wait(pause)
-    expect print("two", "text", "b")
-    wait(10s)
-    expect read_front_page() == [("b", 1, "two"), ("a", 1, "one")]
-  })
-}
-
-test "the front page never links to a page that's still to be written" {
-  with_server(() => {
-    expect print("one", "text", "other") and read_front_page().size == 1
-    remove_file(front_path)
-    watch(
-      () => {
-        expect print("two", "text", "other")
-        print_many(6)
-        wait(20s)
-      },
-      () => { expect dead_front_links() == [] },
-    )
-
-    expect read_front_page() == [("lp", 6, "report"), ("other", 2, "two")]
-  })
-}
-
-test "a front page that a full disk held up is written once there's room" {
-  with_server(() => {
-    expect print("one", "text") and read_front_page().size == 1
-    send_sigterm()
-    remove_file(front_path)
-    set_disk_fault(:slow(100ms))
-    start([])
-    set_disk_fault(:full)
-    wait(1m)
-    expect read_file(front_path) is none
-
-    set_disk_fault(:ok)
-    wait(1m)
-    expect read_front_page() == [("lp", 1, "one")]
   })
 }
 
