@@ -1,4 +1,4 @@
-// The server starts on data that an earlier program wrote.
+// The server starts on data that an earlier program wrote. There's a section for each program.
 import server/rules
 import server/saved_state
 import server/saved_state_disk
@@ -19,85 +19,87 @@ import ./sender { print, print_many }
 
 with scenarios
 
-// Saves a book as the server did before there were volumes, if its name is the number of chapters.
-// Otherwise it leaves the book's volumes as they were saved before there were fingerprints.
-fn old_server(name: Str) -> u8 {
+// Only a program can open the store, so the scene gets one beside the server.
+fn with_earlier_program(program: concurrent fn(), scenario: fn()) {
+  with_stopped_server(_ => {
+    program()
+    0
+  }, scenario)
+}
+
+fn run_earlier_program() { expect run_command("", program: "earlier").exit_code == 0 }
+
+// ## Before volumes
+
+// The book `lp` counts as published, but has no volumes recorded.
+fn save_book_without_volumes(chapter_count: Size) {
   saved = Job {
     control: Control { title: "old", owner: "", host: "", prints: [] },
     documents: [Document { format: :plain, contents: copy "text".bytes }],
   }
 
-  {
-    with saved_state.Store = saved_state_disk.open_in(database, "data") {
-      database.change(rules.no_caller(), (state, tx) => {
-        if name.to_int() is some(count) {
-          for _ in 0..count { state.add_chapter("lp", saved, tx.now) }
-          state.mark_published("lp", Size(count))
-        } else {
-          for volume in state.known_volumes("lp") {
-            state.record_volume("lp", Volume { ..volume, fingerprint: "" })
-          }
-        }
-      })
-    }
-  } catch _ {
-    return 1
-  }
-
-  0
-}
-
-fn with_old_book(chapter_count: Size, scenario: fn()) {
-  with_stopped_server(old_server, () => {
-    expect run_command("", program: "{chapter_count}").exit_code == 0
-    scenario()
-  })
-}
-
-test "an older book gets its volumes and links at the next start, and only then" {
-  set_time_limit(120s)
-  with_old_book(150, () => {
-    start([])
-    wait(1m)
-    expect volume_ranges() == [(1, 100), (101, 150)]
-    expect page("lp/index.html").contains(">Volume 1: chapters 1–100<")
-    expect page("lp/index.html").contains(">Volume 2: chapters 101–150<")
-    expect_idle_restart()
-  })
-}
-
-test "whatever fails as the server starts, an older book gets its volume" {
-  set_time_limit(120s)
-  with_old_book(1, () => {
-    simulate(() => {
-      start([])
-      wait(1s)
+  with saved_state.Store = saved_state_disk.open_in(database, "data") {
+    database.change(rules.no_caller(), (state, tx) => {
+      for _ in 0..chapter_count { state.add_chapter("lp", saved, tx.now) }
+      state.mark_published("lp", chapter_count)
     })
-
-    wait(1m)
-    expect read_book().size == 1 and volume_ranges() == [(1, 1)]
-  })
+  }
 }
 
-// The earlier program's contents were the same, but for this link.
-fn make_books_older(folders: [Str]) {
+test "a book from before volumes gets its volumes and links at the next start, and only then" {
+  set_time_limit(120s)
+  with_earlier_program(
+    () => save_book_without_volumes(150),
+    () => {
+      run_earlier_program()
+      start([])
+      wait(1m)
+      expect volume_ranges() == [(1, 100), (101, 150)]
+      expect page("lp/index.html").contains(">Volume 1: chapters 1–100<")
+      expect page("lp/index.html").contains(">Volume 2: chapters 101–150<")
+      expect_idle_restart()
+    },
+  )
+}
+
+test "whatever fails as the server starts, a book from before volumes gets its volume" {
+  set_time_limit(120s)
+  with_earlier_program(
+    () => save_book_without_volumes(1),
+    () => {
+      run_earlier_program()
+      simulate(() => {
+        start([])
+        wait(1s)
+      })
+
+      wait(1m)
+      expect read_book().size == 1 and volume_ranges() == [(1, 1)]
+    },
+  )
+}
+
+// ## Before the front page
+
+// That program's contents were the same, but for the link.
+fn remove_front_page_and_links(folders: [Str]) {
   remove_file(front_path)
   for folder in folders {
-    older =
+    unlinked =
       page("{folder}/index.html").replace("<nav><a href='../index.html'>All books</a></nav>\n", "")
-    expect not older.contains("All books")
-    write_file("data/books/{folder}/index.html", older)
+    expect not unlinked.contains("All books")
+    write_file("data/books/{folder}/index.html", unlinked)
   }
 }
 
-test "older books get their entries and links at the next start, and nothing else is written" {
+test "books from before the front page get their entries and links, and nothing else is written" {
   set_time_limit(120s)
   with_server(() => {
     print_many(150)
     expect print("Sales", "text", "b")
     wait(1m)
     written = while_stopped(() => {
-      make_books_older(["lp", "b"])
+      remove_front_page_and_links(["lp", "b"])
       book_writes()
     })
 
@@ -108,12 +110,12 @@ test "older books get their entries and links at the next start, and nothing els
   })
 }
 
-test "whatever fails as the server starts, an older book gets its entry and its link" {
+test "whatever fails as the server starts, a book from before the front page gets its entry and link" {
   set_time_limit(120s)
   with_server(() => {
     expect print("Sales", "text") and read_book().size == 1
     send_sigterm()
-    make_books_older(["lp"])
+    remove_front_page_and_links(["lp"])
     simulate(() => {
       start([])
       wait(1s)
@@ -125,24 +127,45 @@ test "whatever fails as the server starts, an older book gets its entry and its 
   })
 }
 
-test "a volume from before there were fingerprints is written again once, and nothing else is" {
-  with_old_book(2, () => {
-    start([])
-    expect read_book().size == 2
-    whole = copy_of(:books_folder)
+// ## Before fingerprints and turns
 
-    // A volume's ending is its ZIP comment, which has its size before it.
-    bytes = whole[volume_path(1)]
-    older = concat([bytes[..bytes.size - 84], [16, 0], "Chapters 1 to 2."])
-    expect open_volume(older).id == read_volumes()[0].id
-    written = while_stopped(() => {
-      write_file(volume_path(1), older)
-      expect run_command("", program: "forget fingerprints").exit_code == 0
-      book_writes()
+fn forget_fingerprints() {
+  with saved_state.Store = saved_state_disk.open_in(database, "data") {
+    database.change(rules.no_caller(), (state, _) => {
+      for volume in state.known_volumes("lp") {
+        state.record_volume("lp", Volume { ..volume, fingerprint: "" })
+      }
     })
+  }
+}
 
-    wait(1m)
-    expect copy_of(:books_folder) == whole and book_writes().pages == written.pages
-    expect_idle_restart()
-  })
+// A volume ends with its ZIP comment, and the two bytes before that give the comment's size.
+fn without_fingerprint(volume: [u8], chapters: Str) -> List<u8> {
+  comment_at = volume.find_bytes("{chapters}, ") else panic("the volume has a fingerprint")
+  comment = "{chapters}."
+  concat([volume[..comment_at - 2], u16(comment.size).le_bytes(), comment])
+}
+
+test "a volume from before fingerprints is written again once, and nothing else is" {
+  with_earlier_program(
+    () => forget_fingerprints(),
+    () => {
+      start([])
+      print_many(2)
+      expect read_book().size == 2
+      whole = copy_of(:books_folder)
+
+      earlier = without_fingerprint(whole[volume_path(1)], "Chapters 1 to 2")
+      expect open_volume(earlier).id == read_volumes()[0].id
+      written = while_stopped(() => {
+        write_file(volume_path(1), earlier)
+        run_earlier_program()
+        book_writes()
+      })
+
+      wait(1m)
+      expect copy_of(:books_folder) == whole and book_writes().pages == written.pages
+      expect_idle_restart()
+    },
+  )
 }
