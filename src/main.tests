@@ -1,7 +1,7 @@
-// A scene runs the real main on a simulated network, disk and clock. Those here are about stopping
-// and failing, and the rest are in scenes/, with a file for each subject.
+// A scene runs the real main on a simulated network, disk and clock. Those here are about starting,
+// stopping and failing, and the rest are in scenes/, with a file for each subject.
 import server/scenarios {
-  checkpoint, power_loss, send_sigterm, set_disk_fault, start, wait, write_bytes,
+  checkpoint, power_loss, run_command, send_sigterm, set_disk_fault, start, wait, write_bytes,
 }
 import ./scenes/books { page, read_book, read_front_page, read_volumes, volume_ranges }
 import ./scenes/sender {
@@ -23,6 +23,19 @@ pub fn with_stopped_server(other_programs: concurrent fn(Str) -> u8, scenario: f
     other_programs: other_programs,
     scenario,
   )
+}
+
+test "a second server on the same data exits with 3, and the first carries on" {
+  with_server(() => {
+    expect run_command("--listen 127.0.0.1:8091 --data data").exit_code == 3
+    expect print("a", "one") and read_book() == [("a", "one")]
+  })
+}
+
+test "an unknown option exits with 2" {
+  with_server(() => {
+    expect run_command(each("--colour", "--listen 127.0.0.1:8091 --colour")).exit_code == 2
+  })
 }
 
 test "a shutdown doesn't wait for a silent client" {

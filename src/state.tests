@@ -64,6 +64,14 @@ test "a fingerprint changes with anything that a volume shows, and with the chap
   expect Set.of(all).size == all.size and all.all(((text_size, _)) => text_size == 3)
 }
 
+// Volumes already end with fingerprints that were made this way.
+test "a job's fingerprint is what it always was" {
+  var state = State {}
+  state.add_chapter("lp", job("one"), Moment.epoch() + 5us)
+  expect state.measure("lp", 1, "earlier").1
+    == "e8ab320d1f9b66d77bbd0ea9cb22d4cff5992ae3deaf0505d5a623490443f0fe"
+}
+
 test "a chapter can't be changed or removed" {
   rule = some("a chapter is never changed or removed")
   expect broken_by(state => state.headings.put(("lp", 1), heading)) == rule

@@ -80,6 +80,14 @@ test "a sheet or a line that's too large to hold still fills each document" {
   expect documents[..documents.size - 1].all(it => it.size > 262_144 - 4_096)
 }
 
+// A volume that's made again has to have the bytes that it had, so these places mustn't move.
+test "a sheet of many lines and a line of many documents are divided where they always were" {
+  text = "{"{"x".repeat(99)}\n".repeat(10_000)}\u{c}{"<".repeat(900_000)}\n"
+  sizes = documents_of([text]).map(it => blocks_of(it).map(block => block.size))
+  expect sizes.size == 19 and sizes[..3].all(it => it == [261_800]) and sizes[3] == [214_600, 8_192]
+  expect sizes[4..18].all(it => it == [61_440]) and sizes[18] == [31_649]
+}
+
 table Filler | text: Str {
   letter     | "x"
   quote      | "\""

@@ -4,10 +4,12 @@ import server/scenarios {
 }
 import ../main { with_server }
 import ./books {
-  dead_front_links, expect_whole_book, front_path, page, page_files, read_book, read_front_page,
-  volume_path, volume_ranges, watch_front_page,
+  dead_front_links, expect_whole_book, front_path, is_missing, page, page_files, read_book,
+  read_front_page, volume_path, volume_ranges, watch_front_page,
 }
-import ./data_folder { book_writes, files_of_lp, put_back, while_stopped }
+import ./data_folder {
+  book_writes, copy_of, expect_idle_restart, files_of_lp, put_back, while_stopped,
+}
 import ./sender { print, print_many }
 
 with scenarios
@@ -19,6 +21,21 @@ test "deleted pages come back with the book's next chapter" {
 
     expect print("c", "three")
     expect read_book() == [("a", "one"), ("b", "two"), ("c", "three")]
+  })
+}
+
+test "a deleted earlier chapter waits for its own book's next chapter, and has the same bytes" {
+  with_server(() => {
+    print_many(3)
+    expect read_book().size == 3
+    second = page("lp/chapter-0002.html")
+    remove_file("data/books/lp/chapter-0002.html")
+
+    expect print("other", "text", "b")
+    wait(1m)
+    expect is_missing("lp/chapter-0002.html")
+    expect print("fourth", "text") and read_book().size == 4
+    expect page("lp/chapter-0002.html") == second
   })
 }
 
@@ -115,6 +132,35 @@ test "24 deleted books come back after one job or a start, with no dead link mea
       count = if queue == "q7" and not is_stopped { 2 } else { 1 }
       expect read_book(queue).size == count and volume_ranges(queue) == [(1, count)]
     }
+  })
+}
+
+test "full volumes and a divided chapter come back with the same bytes when the books are deleted" {
+  set_time_limit(120s)
+  long = "{"{"x".repeat(99)}\n".repeat(10_000)}\u{c}{"<".repeat(900_000)}\n"
+  with_server(() => {
+    print_many(101)
+    expect print("long", long, "b")
+    wait(1m)
+    expect volume_ranges() == [(1, 100), (101, 101)] and volume_ranges("b") == [(1, 1)]
+    expect_idle_restart()
+
+    whole = copy_of(:books_folder)
+    while_stopped(() => put_back(:books_folder, Map()))
+    wait(1m)
+    expect copy_of(:books_folder) == whole
+  })
+}
+
+test "an edit in the middle of a page stays until its volume is deleted" {
+  with_server(() => {
+    expect print("Sales", "Total 100\n") and read_book().size == 1
+    edited = page("lp/chapter-0001.html").replace("Total 100", "Total 900")
+    while_stopped(() => write_file("data/books/lp/chapter-0001.html", edited))
+    expect read_book() == [("Sales", "Total 900")]
+
+    while_stopped(() => remove_file(volume_path(1)))
+    expect_whole_book([("Sales", "Total 100")])
   })
 }
 

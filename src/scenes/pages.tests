@@ -4,10 +4,10 @@ import server/scenarios {
 }
 import ../main { with_server }
 import ./books {
-  expect_whole_book, front_path, page, page_files, read_book, read_front_page, volume_path,
-  volume_ranges, watch_book,
+  between, expect_whole_book, front_path, page, page_files, read_book, read_front_page,
+  read_volumes, volume_path, volume_ranges, watch_book,
 }
-import ./sender { print, print_many }
+import ./sender { accepted, begin, control_file, data_file, print, print_many, send, send_file }
 
 with scenarios
 
@@ -20,6 +20,33 @@ test "each queue is a book, and each job is a chapter" {
     expect read_book("payroll") == [("Wages", "low")]
     expect page("weather/chapter-0001.html").contains("'./chapter-0002.html'>Next")
     expect page("weather/chapter-0002.html").contains("by ann from vax")
+  })
+}
+
+test "a file that's named in two formats is shown once, in the first" {
+  with_server(() => {
+    begin("vax")
+    send_file("vax", control_file("rdfA\nfdfB\nfdfA\n"))
+    for name in ["dfA", "dfB"] { send_file("vax", data_file(name, "1250\n0300\n")) }
+
+    expect read_book().size == 1
+    expect between(page("lp/chapter-0001.html"), "<main>\n", "</main>")
+      == "<pre>250\n\n300\n</pre>\n<pre>1250\n0300\n</pre>\n"
+    expect read_volumes().map(it => it.sheets()) == [["250\n\n300\n", "1250\n0300\n"]]
+  })
+}
+
+test "a reserved name, a separator, an escape, a lone CR and UTF-16 read as README.md warns" {
+  utf_16 = concat([[0xff, 0xfe], "H\u{0}i\u{0}\n\u{0}"])
+  with_server(() => {
+    for text in ["100\u{1e}200\n", "\u{1b}W1200\n", "Qty\r    100\n"] {
+      expect print("report", text, "LPT1")
+    }
+
+    begin("vax", "LPT1")
+    send_file("vax", control_file("fdfA\n"))
+    expect send("vax", concat(["\u{3}{utf_16.size} dfA\n", utf_16, [0]])) == accepted.repeat(2)
+    expect read_book("lpt1").map(it => copy it.1) == ["100200", "W1200", "Qty 100", "ÿþHi"]
   })
 }
 

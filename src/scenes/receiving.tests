@@ -4,7 +4,8 @@ import server/scenarios {
   checkpoint, close, count_writes_containing, set_disk_fault, wait, write_bytes,
 }
 import ../main { with_server }
-import ./books { read_book }
+import ./books { front_path, read_book }
+import ./data_folder { copy_of }
 import ./sender {
   abort, accepted, ask, begin, chapter_count, control_file, data_file, job, print, refused, send,
   send_file,
@@ -80,6 +81,20 @@ test "a connection that drops at any byte leaves no trace" {
     expect chapter_count("payroll") == 0
     expect since.log_lines().is_empty()
     expect count_writes_containing("secret") == 0 and count_writes_containing("payroll") == 0
+  })
+}
+
+test "a data file whose name is in another case is acknowledged, but leaves no trace" {
+  with_server(() => {
+    begin("vax", "r")
+    since = checkpoint()
+    send_file("vax", control_file("fdfA\n"))
+    send_file("vax", data_file("DFA", "text"))
+    close("vax")
+
+    wait(1m)
+    expect ask("\u{3}r") == "r is a book of 0 chapters\nno entries\n"
+    expect copy_of(:books_folder).keys() == [front_path] and since.log_lines().is_empty()
   })
 }
 

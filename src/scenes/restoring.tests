@@ -5,7 +5,7 @@ import ./books {
   expect_whole_book, page, page_files, read_book, read_front_page, read_volumes, volume_path,
   volume_ranges,
 }
-import ./data_folder { Files, copy_of, expect_idle_restart, put_back, while_stopped }
+import ./data_folder { Files, copy_of, expect_idle_restart, files_of_lp, put_back, while_stopped }
 import ./sender { print, print_many }
 
 with scenarios
@@ -56,6 +56,22 @@ test "a book that's begun again has just its new text, and a new identifier" {
     while_stopped(() => put_back(:saved_jobs, Map()))
     expect print("report", "NEW") and read_book() == [("report", "NEW")]
     expect read_volumes().map(it => it.sheets()) == [["NEW\n"]] and read_volumes()[0].id != id
+  })
+}
+
+test "a book whose saved jobs are deleted is left alone and unlisted until it's begun again" {
+  with_server(() => {
+    expect print("a", "one\n") and print("b", "two\n") and read_book().size == 2
+    earlier = files_of_lp()
+
+    while_stopped(() => put_back(:saved_jobs, Map()))
+    wait(1m)
+    expect page("index.html").contains("No books yet.") and files_of_lp() == earlier
+
+    expect print("c", "new\n")
+    expect_whole_book([("c", "new")])
+    expect read_front_page() == [("lp", 1, "c")]
+    expect page("lp/chapter-0002.html").bytes == earlier["data/books/lp/chapter-0002.html"]
   })
 }
 
