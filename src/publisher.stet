@@ -3,9 +3,7 @@
 import io
 import json { Json }
 import markup
-import runtime
 import tasks
-import server/config
 import server/jobs
 import server/rules
 import server/saved_state { Tx }
@@ -16,7 +14,6 @@ import ./pages
 import ./protocol { QueueName }
 import ./spool { Document }
 import ./state { Heading, State, database }
-import ./typeset
 import ./volumes { Volume }
 
 data Update { queue: QueueName }
@@ -38,24 +35,9 @@ const options: jobs.Options = jobs.Options {
   limits: tasks.Limits { cpu: :per_slice(1m) },
 }
 
-const memory_for_pieces = 3 << 20  // of a page or a volume, and a line of text with no tabs
-const memory_per_listed_page = 100
-const max_memory_per_heading = 800
-
 // Call this in each change that adds a chapter, or that finds a book's files missing.
 pub fn schedule(edit tx: Tx, queue: QueueName) {
   if Updates {}.count_for(tx, queue) == 0 { Updates {}.add(edit tx, queue, Update { queue }) }
-}
-
-// The store takes jobs until its rows leave too little memory to publish them, so ask this first.
-// The job's own size is left out, since saving it takes over twice as much as publishing it.
-pub fn has_memory_for(documents: [Document]) -> Bool {
-  limit = runtime.read(:memory_limit) else return true
-  total = database.state().chapter_total()
-  needed = memory_for_pieces + total * memory_per_listed_page + typeset.memory_for(documents)
-
-  // With few rows, a shortage is the store's merging of its files, which soon passes.
-  total * max_memory_per_heading + needed < limit / 2 or config.has_memory_for_growth(needed)
 }
 
 // This goes on until the server stops.

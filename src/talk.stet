@@ -4,6 +4,7 @@ import net
 import server/listener
 import server/rules
 import server/saved_state
+import ./admission
 import ./control
 import ./protocol { QueueName, Subcommand }
 import ./publisher
@@ -199,7 +200,7 @@ fn save(queue: QueueName, job: Job) {
 
   claim saved_state.Database.change.calls.size <= 1
 
-  if not publisher.has_memory_for(job.documents) { fail Refusal.no_memory }
+  if not admission.has_memory_for(job.documents) { fail Refusal.no_memory }
   database.change(rules.no_caller(), (state, tx) => {
     // That change saves nothing else, and has the chapter's pages written.
     claim any Clock.now() returned now {
