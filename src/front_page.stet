@@ -6,8 +6,8 @@ import io
 import tasks
 import server/jobs
 import server/saved_state { Tx }
+import ./book_folder { Folder }
 import ./pages
-import ./protocol { QueueName }
 import ./publisher
 import ./state { State, database }
 
@@ -75,21 +75,17 @@ fn find_entries(books: Path) -> List<pages.Entry> {
   database.state().listed_books().map(((queue, chapter_count)) => {
     _ = tasks.sleep(0s)  // Senders are served between the books.
     last = database.state().heading(queue, chapter_count)
+    folder = Folder.of(books, queue)
     pages.Entry {
       queue,
       chapter_count,
       title: last.title,
       printed: last.received,
       turn: last.turn,
-      has_contents: is_there(books, queue, pages.contents_file),
-      has_last_page: is_there(books, queue, pages.chapter_file(chapter_count)),
+      has_contents: folder.has(pages.contents_file),
+      has_last_page: folder.has(pages.chapter_file(chapter_count)),
     }
   })
-}
-
-// A folder that can't be read mustn't hold up the other books. Its own update logs what's wrong.
-fn is_there(books: Path, queue: QueueName, file: Str) -> Bool {
-  io.exists("{books}/{pages.folder_name(queue)}/{file}") catch _ { false }
 }
 
 // That's done on another core, so that senders don't wait for a long list.

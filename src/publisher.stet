@@ -2,18 +2,16 @@
 // saved along with a chapter, so it's tried again after a crash or a full disk.
 import io
 import json { Json }
-import markup
 import tasks
 import server/jobs
 import server/rules
 import server/saved_state { Tx }
 import server/store
-import ./epub
+import ./book_folder { Folder, folder_path }
 import ./front_page
 import ./pages
 import ./protocol { QueueName }
-import ./spool { Document }
-import ./state { Heading, State, database }
+import ./state { State, database }
 import ./volumes { Volume }
 
 data Update { queue: QueueName }
@@ -54,7 +52,7 @@ pub fn run(books: Path) {
 fn schedule_at_start(books: Path) {
   change_until_saved((_, tx) => front_page.schedule(edit tx))
   for queue in database.state().queues() {
-    is_right = is_up_to_date(book_folder(books, queue), queue)
+    is_right = is_up_to_date(Folder.of(books, queue))
     if not tasks.yield_now() { return }
     if is_right { continue }
     change_until_saved((state, tx) => {
@@ -75,16 +73,15 @@ fn change_until_saved(change: saved_state.Edit<State>) {
   }
 }
 
-fn is_up_to_date(folder: Path, queue: QueueName) -> Bool {
-  chapter_count = database.state().book(queue).chapter_count
-  known = database.state().known_volumes(queue)
+fn is_up_to_date(folder: Folder) -> Bool {
+  chapter_count = database.state().book(folder.queue).chapter_count
+  known = database.state().known_volumes(folder.queue)
   if volumes.chapter_count(known) != chapter_count { return false }
   for number in 1..=chapter_count {
-    if not has_frame(folder, queue, number, pages.Links.of(number, chapter_count)) { return false }
+    if not folder.frame_matches(number, pages.Links.of(number, chapter_count)) { return false }
   }
 
-  known.all(volume => has_volume(folder, volume))
-    and has_page(folder, pages.contents_file, add => lay_out_contents(queue, known, add))
+  known.all(volume => folder.volume_matches(volume)) and folder.contents_match(known)
 }
 
 fn run_updates(books: Path) {
@@ -98,40 +95,29 @@ fn run_updates(books: Path) {
   }, finish, options)
 }
 
-// Text that's put into a Path stays within one name, so these can't lead out of their folders.
-fn book_folder(books: Path, queue: QueueName) -> Path { "{books}/{pages.folder_name(queue)}" }
-fn file_path(folder: Path, file: Str) -> Path { "{folder}/{file}" }
-
-// The names are sorted. A set of them would take three times the memory.
-data Listing { names: List<Text> }
-
-fn Listing.has(self, file: Str) -> Bool {
-  @names.get(@names.partition_point(name => name < file)) == some(file)
-}
-
 // What a book's folder has, once it's been brought up to date.
 data Published { chapter_count: Size, volumes: List<Volume>, has_checked_all: Bool }
 
 fn publish(books: Path, queue: QueueName) -> Published {
   // Nothing is made but this book's folder, files in it, and the front page that it links to.
-  claim before io.make_folders(made) { made == book_folder(books, queue) or made == books }
+  claim before io.make_folders(made) { made == folder_path(books, queue) or made == books }
   claim before front_page.make_if_missing(folder) { folder == books }
-  claim before save_file(into, _, _) { into == book_folder(books, queue) }
+  claim before Folder.save_file(into, _, _) { into.path == folder_path(books, queue) }
   claim never uses files except [
     files.read,
     io.make_folders,
-    save_file,
+    Folder.save_file,
     front_page.make_if_missing,
     saved_state.Store,
   ]
 
   book = database.state().book(queue)
-  folder = book_folder(books, queue)
+  folder = Folder.of(books, queue)
   front_page.make_if_missing(books)
 
   // This syncs `books`, so a front page that was just made is there to stay.
-  io.make_folders(folder)
-  present = Listing { names: io.list_names(folder) }
+  io.make_folders(folder.path)
+  present = folder.list()
 
   // The doubt is saved, or a later try could take a deleted page's draft as finished.
   var checks_all = book.is_in_doubt
@@ -144,35 +130,35 @@ fn publish(books: Path, queue: QueueName) -> Published {
   // A volume is written after its pages. So where it isn't ours, they may be another job's too.
   var is_in_our_volume = List.filled(book.chapter_count + 1, false)
   for volume in database.state().known_volumes(queue) {
-    if not has_volume(folder, volume) { continue }
+    if not folder.volume_matches(volume) { continue }
     for number in volume.first..=volume.last { is_in_our_volume[number] = true }
   }
 
   // No page links to one that isn't there yet. Going backward, with the contents last, sees to the
   // links that lead on. A link that leads back needs a draft there, which links to no chapter.
-  if not present.has(pages.contents_file) { save_contents(folder, queue, []) }
+  if not present.has(pages.contents_file) { folder.save_contents([]) }
   for number in reverse 1..=book.chapter_count {
     // The chapter that used to be the last one is written again if it needs a link to the next.
     is_finished = number < book.published_count and not checks_all
     links = pages.Links.of(number, book.chapter_count)
-    if is_in_our_volume[number] and (is_finished or has_frame(folder, queue, number, links)) {
+    if is_in_our_volume[number] and (is_finished or folder.frame_matches(number, links)) {
       continue
     }
 
     if links.previous and not present.has(pages.chapter_file(number - 1)) {
-      save_chapter(folder, queue, number - 1, pages.Links { previous: false, next: false })
+      folder.save_chapter(number - 1, pages.Links { previous: false, next: false })
     }
 
-    save_chapter(folder, queue, number, links)
+    folder.save_chapter(number, links)
   }
 
   // These come before the contents too, so a chapter that's listed there is in its volume.
   divided = divide_into_volumes(queue, book.chapter_count)
   for volume in divided {
-    if not has_volume(folder, volume) { save_volume(folder, queue, volume) }
+    if not folder.volume_matches(volume) { folder.save_volume(volume) }
   }
 
-  save_contents(folder, queue, divided)
+  folder.save_contents(divided)
   Published { chapter_count: book.chapter_count, volumes: divided, has_checked_all: checks_all }
 }
 
@@ -187,95 +173,6 @@ fn divide_into_volumes(queue: QueueName, chapter_count: Size) -> List<Volume> {
   }
 
   divided
-}
-
-// These ask the file and not the store, which knows nothing of a restore or of what a try that
-// failed has written. A file that can't be read is written again, or the log says why not.
-fn has_volume(folder: Path, volume: Volume) -> Bool {
-  has_ends(file_path(folder, volume.file()), "", epub.ending(volume))
-}
-
-// Reading every chapter's text would make a start take as long as writing all of the books.
-fn has_frame(folder: Path, queue: QueueName, number: Int, links: pages.Links) -> Bool {
-  (top, bottom) = pages.frame(queue, number, links, database.state().heading(queue, number))
-  has_ends(file_path(folder, pages.chapter_file(number)), top.text(), bottom.text())
-}
-
-fn has_ends(path: Path, top: [u8], bottom: [u8]) -> Bool {
-  if not tasks.yield_now() { return false }
-  {
-    file = io.open(path)
-    bottom_at = Size.of(file.size() - bottom.size) else return false
-    file.read_exact(0, top.size) == some(top)
-      and file.read_exact(bottom_at, bottom.size) == some(bottom)
-  } catch _ {
-    false
-  }
-}
-
-fn has_page(folder: Path, file: Str, lay_out: fn(fn(Html) fails io.Error) fails io.Error) -> Bool {
-  path = file_path(folder, file)
-  {
-    var saved = io.reader(path)
-    lay_out(piece => {
-      _ = saved.fill(piece.text().size)
-      if not saved.buffered().starts_with(piece.text()) { fail io.error(path, :invalid) }
-      saved.skip(piece.text().size)
-      if not tasks.yield_now() { fail io.error(path, :canceled) }
-    })
-
-    saved.fill(1) == 0
-  } catch _ {
-    false
-  }
-}
-
-fn save_volume(folder: Path, queue: QueueName, volume: Volume) {
-  var headings = List<Heading>()
-  for number in volume.first..=volume.last {
-    headings.push(database.state().heading(queue, number))
-  }
-
-  save_file(folder, volume.file(), add => {
-    epub.write(queue, volume, headings, number => read_documents(queue, number), add)
-  })
-}
-
-fn save_contents(folder: Path, queue: QueueName, divided: [Volume]) {
-  save_page(folder, pages.contents_file, add => lay_out_contents(queue, divided, add))
-}
-
-fn lay_out_contents(queue: QueueName, divided: [Volume], add: fn(Html) fails io.Error) {
-  chapter_count = volumes.chapter_count(divided)
-  pages.contents(queue, divided, chapter_count, it => database.state().heading(queue, it), add)
-}
-
-fn save_chapter(folder: Path, queue: QueueName, number: Int, links: pages.Links) {
-  heading = database.state().heading(queue, number)
-  chapter = pages.Chapter { number, links, heading, documents: read_documents(queue, number) }
-  save_page(folder, pages.chapter_file(number), add => pages.chapter(queue, chapter, add))
-}
-
-fn read_documents(queue: QueueName, number: Int) -> List<Document> {
-  store.read_state(database.state(), state => state.documents(queue, number))
-}
-
-fn save_page(folder: Path, file: Str, lay_out: fn(fn(Html) fails io.Error) fails io.Error) {
-  if has_page(folder, file, lay_out) { return }
-  save_file(folder, file, add => lay_out(piece => add(piece.text())))
-}
-
-// The earlier copy stays until this one is whole. Senders are served between its pieces.
-fn save_file<E>(folder: Path, file: Str, lay_out: fn(fn([u8]) fails io.Error) fails E | io.Error) {
-  claim before io.save_with(path, _, _) { path == file_path(folder, file) }
-  claim never uses files except [files.read, io.save_with]
-
-  io.save_with(file_path(folder, file), add => {
-    lay_out(piece => {
-      add(piece)
-      if not tasks.yield_now() { fail io.error(file_path(folder, file), :canceled) }
-    })
-  })
 }
 
 fn finish(edit state: State, edit tx: Tx, update: Update, published: Published) {
