@@ -7,11 +7,11 @@ import server/jobs
 import server/rules
 import server/saved_state { Tx }
 import server/store
-import ./book_folder { Folder, folder_path }
+import ./book_folder { Folder, Listing, folder_path }
 import ./front_page
-import ./pages
+import ./pages { Links }
 import ./protocol { QueueName }
-import ./state { State, database }
+import ./state { Book, State, database }
 import ./volumes { Volume }
 
 data Update { queue: QueueName }
@@ -47,6 +47,8 @@ pub fn run(books: Path) {
   )
 }
 
+// ## At each start
+
 // While the server was stopped, files may have been deleted, and the saved jobs or the books
 // replaced by another copy. Such a book has no update waiting, and may never get another chapter.
 fn schedule_at_start(books: Path) {
@@ -78,11 +80,13 @@ fn is_up_to_date(folder: Folder) -> Bool {
   known = database.state().known_volumes(folder.queue)
   if volumes.chapter_count(known) != chapter_count { return false }
   for number in 1..=chapter_count {
-    if not folder.frame_matches(number, pages.Links.of(number, chapter_count)) { return false }
+    if not folder.frame_matches(number, Links.of(number, chapter_count)) { return false }
   }
 
   known.all(volume => folder.volume_matches(volume)) and folder.contents_match(known)
 }
+
+// ## A book's update
 
 fn run_updates(books: Path) {
   Updates {}.run(database, :exact, job => {
@@ -95,8 +99,8 @@ fn run_updates(books: Path) {
   }, finish, options)
 }
 
-// What a book's folder has, once it's been brought up to date.
-data Published { chapter_count: Size, volumes: List<Volume>, has_checked_all: Bool }
+// The book as its update found it, and the volumes that its folder now has.
+data Published { book: Book, volumes: List<Volume> }
 
 fn publish(books: Path, queue: QueueName) -> Published {
   // Nothing is made but this book's folder, files in it, and the front page that it links to.
@@ -111,7 +115,7 @@ fn publish(books: Path, queue: QueueName) -> Published {
     saved_state.Store,
   ]
 
-  book = database.state().book(queue)
+  var book = database.state().book(queue)
   folder = Folder.of(books, queue)
   front_page.make_if_missing(books)
 
@@ -119,47 +123,74 @@ fn publish(books: Path, queue: QueueName) -> Published {
   io.make_folders(folder.path)
   present = folder.list()
 
-  // The doubt is saved, or a later try could take a deleted page's draft as finished.
-  var checks_all = book.is_in_doubt
-  for number in 1..=book.published_count {
-    if checks_all or present.has(pages.chapter_file(number)) { continue }
+  // The doubt is saved, or a later try could take a deleted page's stand-in as finished.
+  if not book.is_in_doubt and has_lost_a_page(book, present) {
     database.change(rules.no_caller(), (state, _) => state.mark_in_doubt(queue, true))
-    checks_all = true
+    book.is_in_doubt = true
   }
 
-  // A volume is written after its pages. So where it isn't ours, they may be another job's too.
-  var is_in_our_volume = List.filled(book.chapter_count + 1, false)
-  for volume in database.state().known_volumes(queue) {
-    if not folder.volume_matches(volume) { continue }
-    for number in volume.first..=volume.last { is_in_our_volume[number] = true }
-  }
+  // The contents come last, so a chapter that's listed there has its page and is in its volume.
+  publish_chapters(folder, book, present)
+  divided = publish_volumes(folder, book.chapter_count)
+  folder.save_contents(divided)
+  Published { book, volumes: divided }
+}
 
-  // No page links to one that isn't there yet. Going backward, with the contents last, sees to the
-  // links that lead on. A link that leads back needs a draft there, which links to no chapter.
+fn has_lost_a_page(book: Book, present: Listing) -> Bool {
+  any number in 1..=book.published_count { not present.has(pages.chapter_file(number)) }
+}
+
+// No page links to one that isn't there yet. Going backward sees to the links that lead on. A link
+// that leads back needs a stand-in there, which is the same page with no links to chapters.
+fn publish_chapters(folder: Folder, book: Book, present: Listing) {
+  is_in_matching_volume = find_chapters_in_matching_volumes(folder, book.chapter_count)
   if not present.has(pages.contents_file) { folder.save_contents([]) }
   for number in reverse 1..=book.chapter_count {
-    // The chapter that used to be the last one is written again if it needs a link to the next.
-    is_finished = number < book.published_count and not checks_all
-    links = pages.Links.of(number, book.chapter_count)
-    if is_in_our_volume[number] and (is_finished or folder.frame_matches(number, links)) {
-      continue
+    links = Links.of(number, book.chapter_count)
+    can_skip = match trust_in_page(book, number, is_in_matching_volume[number]) {
+      :whole_page => true
+      :text_only => folder.frame_matches(number, links)
+      :nothing => false
     }
 
+    if can_skip { continue }
     if links.previous and not present.has(pages.chapter_file(number - 1)) {
-      folder.save_chapter(number - 1, pages.Links { previous: false, next: false })
+      folder.save_chapter(number - 1, Links { previous: false, next: false })
     }
 
     folder.save_chapter(number, links)
   }
+}
 
-  // These come before the contents too, so a chapter that's listed there is in its volume.
-  divided = divide_into_volumes(queue, book.chapter_count)
+// How much of a chapter's page is taken to be right, without reading it.
+type Trust = whole_page | text_only | nothing
+
+fn trust_in_page(book: Book, number: Int, is_in_matching_volume: Bool) -> Trust {
+  // A volume is written after its pages. So where it doesn't match, they may be another job's too.
+  if not is_in_matching_volume { return :nothing }
+
+  // The chapter that used to be the last one may need a link to the next.
+  if book.is_in_doubt or number >= book.published_count { :text_only } else { :whole_page }
+}
+
+// The result is indexed by a chapter's number.
+fn find_chapters_in_matching_volumes(folder: Folder, chapter_count: Size) -> List<Bool> {
+  var found = List.filled(chapter_count + 1, false)
+  for volume in database.state().known_volumes(folder.queue) {
+    if not folder.volume_matches(volume) { continue }
+    for number in volume.first..=volume.last { found[number] = true }
+  }
+
+  found
+}
+
+fn publish_volumes(folder: Folder, chapter_count: Size) -> List<Volume> {
+  divided = divide_into_volumes(folder.queue, chapter_count)
   for volume in divided {
     if not folder.volume_matches(volume) { folder.save_volume(volume) }
   }
 
-  folder.save_contents(divided)
-  Published { chapter_count: book.chapter_count, volumes: divided, has_checked_all: checks_all }
+  divided
 }
 
 // That only depends on the saved chapters, so a try that's begun again divides them the same way.
@@ -176,14 +207,14 @@ fn divide_into_volumes(queue: QueueName, chapter_count: Size) -> List<Volume> {
 }
 
 fn finish(edit state: State, edit tx: Tx, update: Update, published: Published) {
-  state.mark_published(update.queue, published.chapter_count)
-  if published.has_checked_all { state.mark_in_doubt(update.queue, false) }
+  state.mark_published(update.queue, published.book.chapter_count)
+  if published.book.is_in_doubt { state.mark_in_doubt(update.queue, false) }
   for volume in published.volumes { state.record_volume(update.queue, volume) }
   front_page.schedule(edit tx)
 
   // More chapters may have arrived, or a doubt arisen, while the pages were being written.
   book = state.book(update.queue)
-  if book.chapter_count > published.chapter_count or book.is_in_doubt {
+  if book.chapter_count > published.book.chapter_count or book.is_in_doubt {
     Updates {}.add(edit tx, update.queue, update)
   }
 }
