@@ -198,8 +198,10 @@ fn divide_into_volumes(queue: QueueName, chapter_count: Size) -> List<Volume> {
   var divided = database.state().known_volumes(queue)
   for number in volumes.chapter_count(divided) + 1..=chapter_count {
     earlier = copy divided.last()?.fingerprint else ""
-    (text_size, fingerprint) =
-      store.read_state(database.state(), state => state.measure(queue, number, earlier))
+    (text_size, fingerprint) = store.read_state(
+      database.state(),
+      state => state.size_and_fingerprint(queue, number, earlier),
+    )
     volumes.place_next(edit divided, text_size, fingerprint)
   }
 

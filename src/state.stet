@@ -174,24 +174,35 @@ pub fn State.documents(self, queue: QueueName, number: Int) -> List<Document> {
   body.documents
 }
 
-// Returns the size of a chapter's text, and the fingerprint of its book up to there, given the one
-// up to the chapter before. After a restore, that tells it from another job of the same number.
-pub fn State.measure(self, queue: QueueName, number: Int, earlier: Str) -> (Size, Text) {
-  heading = @heading(queue, number)
+// A volume needs both of these, and they're found together so that the job is only read once.
+// `earlier` is the fingerprint up to the chapter before, or is empty for the first.
+pub fn State.size_and_fingerprint(
+  self,
+  queue: QueueName,
+  number: Int,
+  earlier: Str,
+) -> (Size, Text) {
+  // A file that was named several times was only saved once, so it counts once.
+  documents = @documents(queue, number)
+  text_size = documents.sum(it => it.contents.size)
+  (text_size, fingerprint(earlier, queue, @heading(queue, number), documents))
+}
+
+// This stands for all of a book's jobs up to one chapter. After a restore, it tells them from other
+// jobs that had the same numbers.
+fn fingerprint(earlier: Str, queue: QueueName, heading: Heading, documents: [Document]) -> Text {
   var hash = sha256.Sha256()
 
   // None of these can have a line break in it.
   hash.add("{earlier}\n{queue}\n{heading.title}\n{heading.owner}\n{heading.host}\n")
   hash.add("{heading.received.micros()}\n")
 
-  // A file that was named several times was only saved once, so it counts once.
-  documents = @documents(queue, number)
   for document in documents {
     hash.add("{document.format.name} {document.contents.size}\n")
     hash.add(document.contents)
   }
 
-  (documents.sum(it => it.contents.size), codec.hex(hash.digest()))
+  codec.hex(hash.digest())
 }
 
 fn State.volumes_of(self, queue: QueueName) -> List<Volume> { @volumes.all().under(queue).values() }

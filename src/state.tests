@@ -57,10 +57,10 @@ test "a fingerprint changes with anything that a volume shows, and with the chap
   for saved in others[..] + [one, one] { state.add_chapter("lp", saved, Moment.epoch()) }
   state.add_chapter("lp", one, Moment.epoch() + 1us)
   state.add_chapter("other", one, Moment.epoch())
-  expect state.measure("lp", 7, "") == state.measure("lp", 8, "")
+  expect state.size_and_fingerprint("lp", 7, "") == state.size_and_fingerprint("lp", 8, "")
 
-  all = [1, 2, 3, 4, 5, 6, 7, 9].map(number => state.measure("lp", number, ""))
-    + [state.measure("other", 1, ""), state.measure("lp", 7, "earlier")]
+  all = [1, 2, 3, 4, 5, 6, 7, 9].map(number => state.size_and_fingerprint("lp", number, ""))
+    + [state.size_and_fingerprint("other", 1, ""), state.size_and_fingerprint("lp", 7, "earlier")]
   expect Set.of(all).size == all.size and all.all(((text_size, _)) => text_size == 3)
 }
 
@@ -68,7 +68,7 @@ test "a fingerprint changes with anything that a volume shows, and with the chap
 test "a job's fingerprint is what it always was" {
   var state = State {}
   state.add_chapter("lp", job("one"), Moment.epoch() + 5us)
-  expect state.measure("lp", 1, "earlier").1
+  expect state.size_and_fingerprint("lp", 1, "earlier").1
     == "e8ab320d1f9b66d77bbd0ea9cb22d4cff5992ae3deaf0505d5a623490443f0fe"
 }
 
