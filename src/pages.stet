@@ -75,7 +75,7 @@ pub fn front(entries: [Entry]) -> Html {
   page
 }
 
-// Two turns are only the same if both books are from before there were turns.
+// Two turns are only the same if both books are from before turns.
 fn newest_first(entries: [Entry]) -> List<Entry> {
   claim is_permutation(result, entries)
   claim every i in 1..result.size {

@@ -68,7 +68,7 @@ test "a name or a title whose page is missing is plain text" {
 
 // By their folders' names, `$` would come last, and by their escaped names, `<` would come before
 // `0`.
-test "of older books, the newest is first, by however little, and ties go by name" {
+test "of books from before turns, the newest is first, by however little, and ties go by name" {
   books: List<(QueueName, Duration)> = [
     ("a", -1us),
     ("b", 0s),
@@ -84,7 +84,7 @@ test "of older books, the newest is first, by however little, and ties go by nam
   expect names == ["z", "$", "0", "&lt;", "_", "b", "b2", "a"]
 }
 
-test "a book with a turn is above the older books, and shows its own time" {
+test "a book with a turn is above those from before turns, and shows its own time" {
   html = front([
     entry("older", "Sales", noon + 24h),
     Entry { ..entry("first", "Sales"), turn: 2 },

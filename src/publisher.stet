@@ -77,13 +77,13 @@ fn change_until_saved(change: saved_state.Edit<State>) {
 
 fn is_up_to_date(folder: Folder) -> Bool {
   chapter_count = database.state().book(folder.queue).chapter_count
-  known = database.state().known_volumes(folder.queue)
-  if volumes.chapter_count(known) != chapter_count { return false }
+  divided = database.state().fingerprinted_volumes(folder.queue)
+  if volumes.chapter_count(divided) != chapter_count { return false }
   for number in 1..=chapter_count {
     if not folder.frame_matches(number, Links.of(number, chapter_count)) { return false }
   }
 
-  known.all(volume => folder.volume_matches(volume)) and folder.contents_match(known)
+  divided.all(volume => folder.volume_matches(volume)) and folder.contents_match(divided)
 }
 
 // ## A book's update
@@ -176,7 +176,7 @@ fn trust_in_page(book: Book, number: Int, is_in_matching_volume: Bool) -> Trust 
 // The result is indexed by a chapter's number.
 fn find_chapters_in_matching_volumes(folder: Folder, chapter_count: Size) -> List<Bool> {
   var found = List.filled(chapter_count + 1, false)
-  for volume in database.state().known_volumes(folder.queue) {
+  for volume in database.state().fingerprinted_volumes(folder.queue) {
     if not folder.volume_matches(volume) { continue }
     for number in volume.first..=volume.last { found[number] = true }
   }
@@ -195,7 +195,7 @@ fn publish_volumes(folder: Folder, chapter_count: Size) -> List<Volume> {
 
 // That only depends on the saved chapters, so a try that's begun again divides them the same way.
 fn divide_into_volumes(queue: QueueName, chapter_count: Size) -> List<Volume> {
-  var divided = database.state().known_volumes(queue)
+  var divided = database.state().fingerprinted_volumes(queue)
   for number in volumes.chapter_count(divided) + 1..=chapter_count {
     earlier = copy divided.last()?.fingerprint else ""
     (text_size, fingerprint) = store.read_state(

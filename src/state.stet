@@ -16,7 +16,7 @@ const max_chapters = 100_000  // in all of the books together
 pub data Book { chapter_count: Size = 0, published_count: Size = 0, is_in_doubt: Bool = false }
 
 // What a table of contents says about a chapter. `turn` counts the jobs of all of the books, since
-// a clock can't say which came last. It's 0 in a chapter from before there were turns.
+// a clock can't say which came last. It's 0 in a chapter from before turns.
 pub data Heading { title: Text, owner: Text, host: Text, received: Moment, turn: Size = 0 }
 
 // A chapter's data files are kept as they were sent, so that its page can always be made again.
@@ -205,22 +205,16 @@ fn fingerprint(earlier: Str, queue: QueueName, heading: Heading, documents: [Doc
   codec.hex(hash.digest())
 }
 
-fn State.volumes_of(self, queue: QueueName) -> List<Volume> { @volumes.all().under(queue).values() }
-
-// An older book's volumes can't be told from those of other jobs, so they're all made again.
-pub fn State.known_volumes(self, queue: QueueName) -> List<Volume> {
-  recorded = @volumes_of(queue)
-  if recorded.any(volume => volume.fingerprint.is_empty()) { [] } else { recorded }
-}
-
 // Only counts the chapters that have been published, so that the front page can link to them.
 pub fn State.listed_books(self) -> List<Listed> {
   @queues().filter_map(queue => {
-    // In an older book, the first of these fell while deleted pages came back, or it has no
-    // volumes.
-    count = max(@book(queue).published_count, volumes.chapter_count(@volumes_of(queue)))
+    count = @most_ever_published(queue)
     if count > 0 { some((queue, count)) } else { none }
   })
+}
+
+fn State.recorded_volumes(self, queue: QueueName) -> List<Volume> {
+  @volumes.all().under(queue).values()
 }
 
 pub fn State.record_volume(edit self, queue: QueueName, volume: Volume) {
@@ -234,4 +228,26 @@ pub fn State.mark_published(edit self, queue: QueueName, published_count: Size) 
 
 pub fn State.mark_in_doubt(edit self, queue: QueueName, is_in_doubt: Bool) {
   @books.put(queue, Book { ..@book(queue), is_in_doubt })
+}
+
+// ## Data from earlier programs
+// All of it still opens. Each of these programs also lacked all that those below it did.
+// - Before volumes, a book was published with none recorded.
+// - Before the front page, a chapter's time was only kept to the millisecond.
+// - Before fingerprints and turns, a volume's `fingerprint` was empty and a chapter's `turn` was 0.
+//   There was no `is_in_doubt` either, so `published_count` was lowered when a page was deleted.
+//
+// A start finds that such a book's files don't match, and its update then mends them.
+
+// Returns the recorded volumes, or none at all if they're from before fingerprints. Those can't be
+// told from the volumes of other jobs, so they're all made again.
+pub fn State.fingerprinted_volumes(self, queue: QueueName) -> List<Volume> {
+  recorded = @recorded_volumes(queue)
+  if recorded.any(volume => volume.fingerprint.is_empty()) { [] } else { recorded }
+}
+
+// Today's program keeps these two counts equal. Before volumes there was only the first, and a
+// program from before fingerprints may have stopped while it had the first lowered.
+fn State.most_ever_published(self, queue: QueueName) -> Size {
+  max(@book(queue).published_count, volumes.chapter_count(@recorded_volumes(queue)))
 }

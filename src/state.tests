@@ -27,14 +27,16 @@ test "chapters may be added and published" {
   expect broken_by(state => state.mark_published("lp", 2)) is none
 }
 
-test "a book is listed with the chapters that have been published, even if pages were deleted" {
+test "a book is listed with the chapters that have been published, whichever program did that" {
   var state = State {}
   for title in ["one", "two", "three"] { state.add_chapter("lp", job(title), Moment.epoch()) }
   expect state.listed_books() == []
 
+  // Before volumes, that's all that was recorded.
   state.mark_published("lp", 2)
   expect state.listed_books() == [("lp", 2)]
 
+  // Before fingerprints, the count was lowered while deleted pages came back.
   state.record_volume("lp", Volume { number: 1, first: 1, last: 2, text_size: 6 })
   state.mark_published("lp", 0)
   expect state.listed_books() == [("lp", 2)]

@@ -132,7 +132,7 @@ test "whatever fails as the server starts, a book from before the front page get
 fn forget_fingerprints() {
   with saved_state.Store = saved_state_disk.open_in(database, "data") {
     database.change(rules.no_caller(), (state, _) => {
-      for volume in state.known_volumes("lp") {
+      for volume in state.fingerprinted_volumes("lp") {
         state.record_volume("lp", Volume { ..volume, fingerprint: "" })
       }
     })

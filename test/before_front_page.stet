@@ -17,7 +17,7 @@ fn wait_for_links() {
     _ = tasks.sleep(100ms)
   }
 
-  panic("an older book didn't get its link")
+  panic("a book didn't get its link")
 }
 
 fn main() {
