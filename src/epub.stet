@@ -13,7 +13,7 @@ import ./zip
 
 const id_namespace = uuid.Uuid { high: 0x9d1c_5b0e_73a4_4f62, low: 0xb8e7_21c6_0f5d_a943 }
 
-// One of a chapter's documents. Both are counted from 1.
+// One of a chapter's XHTML files. Both are counted from 1.
 data Part { chapter: Int, number: Int }
 
 fn Part.id(self) -> Text { "chapter-{@chapter}-{@number}" }
@@ -22,12 +22,13 @@ fn Part.file(self) -> Text { "{@id()}.xhtml" }
 // What a table of contents says about a chapter.
 data Entry { label: Html, start: Part }
 
-// `headings` are those of the volume's own chapters, and `files_of` reads one's job by its number.
+// `headings` are those of the volume's own chapters, and `documents_of` reads one's job by its
+// number.
 pub fn write<E>(
   queue: QueueName,
   volume: Volume,
   headings: [Heading],
-  files_of: fn(Int) -> List<Document> fails E,
+  documents_of: fn(Int) -> List<Document> fails E,
   add: fn([u8]) fails E,
 ) fails E {
   require headings.size == volume.last - volume.first + 1 and headings.size > 0
@@ -40,8 +41,8 @@ pub fn write<E>(
     var part = Part { chapter: volume.first + i, number: 1 }
     label: Html = "{part.chapter}. {heading.title}, {time.date(heading.received)}"
     entries.push(Entry { label, start: part })
-    xhtml.chapter(volume.first + i, heading, files_of(volume.first + i), document => {
-      add(archive.file("EPUB/{part.file()}", document))
+    xhtml.chapter(volume.first + i, heading, documents_of(volume.first + i), text => {
+      add(archive.file("EPUB/{part.file()}", text))
       parts.push(part)
       part.number += 1
     })
@@ -73,7 +74,7 @@ fn navigation(title: Str, entries: [Entry]) -> Text {
     items.add("<li><a href='{entry.start.file()}'>{entry.label}</a></li>\n")
   }
 
-  xhtml.document(title, """
+  xhtml.file(title, """
     <nav xmlns:epub="http://www.idpf.org/2007/ops" epub:type="toc">
     <h1>Contents</h1>
     <ol>

@@ -1,5 +1,5 @@
 import ./reader { Opened, open_volume }
-import ./whole_text { plain_files }
+import ./whole_text { plain_documents }
 
 const noon = Moment.from_ms(1_799_236_800_123)
 
@@ -21,7 +21,7 @@ fn volume_of(
     queue,
     volume,
     headings,
-    chapter => plain_files([chapters[chapter - first].1]),
+    chapter => plain_documents([chapters[chapter - first].1]),
     piece => bytes.extend(piece),
   )
   expect bytes.ends_with(ending(volume))
@@ -32,7 +32,7 @@ test "a volume has its title, its last chapter's time and an entry for each chap
   volume = volume_of("reports", 2, [("Sales", "one\u{c}two"), ("Stock", "three")])
   expect volume.title == "reports, volume 2" and volume.modified == "2027-01-07T12:00:00Z"
   expect volume.entries == ["101. Sales, 2027-01-06", "102. Stock, 2027-01-07"]
-  expect volume.documents.size == 2 and volume.sheets() == ["one\n", "two\n", "three\n"]
+  expect volume.parts.size == 2 and volume.sheets() == ["one\n", "two\n", "three\n"]
 }
 
 test "a volume keeps its identifier as it grows, and no other has it" {
@@ -54,10 +54,10 @@ test "nothing printed becomes markup in a title or a table of contents" {
   expect volume.sheets() == ["&lt;/pre&gt;&lt;script&gt;]]&gt;&amp;\u{fffd}\n"]
 }
 
-test "a chapter of many documents has one entry, and is read in order" {
+test "a chapter of many parts has one entry, and is read in order" {
   text = List.filled_by(30_000, i => "{i.zero_pad(99)}\n").join("")
   volume = volume_of("lp", 1, [("Long", text), ("Short", "end")])
-  expect volume.documents.size > 10 and volume.entries.size == 2
+  expect volume.parts.size > 10 and volume.entries.size == 2
   expect volume.sheets().join("") == "{text}end\n"
 }
 

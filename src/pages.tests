@@ -1,4 +1,4 @@
-import ./whole_text { plain_files }
+import ./whole_text { plain_documents }
 
 const noon = Moment.from_seconds(1_799_236_800)
 const no_links = Links { previous: false, next: false }
@@ -30,7 +30,12 @@ fn page_of(queue: QueueName, shown: Chapter) -> Text {
 }
 
 fn chapter_of(files: [Str], number: Int = 1, links: Links = no_links) -> Text {
-  page_of("lp", Chapter { number, links, heading: heading("Sales"), documents: plain_files(files) })
+  page_of("lp", Chapter {
+    number,
+    links,
+    heading: heading("Sales"),
+    documents: plain_documents(files),
+  })
 }
 
 test "the front page says when there are no books" {
@@ -146,7 +151,7 @@ test "nothing that a sender wrote becomes markup" {
   attack = "</title></pre><script>"
   queue = QueueName(attack)
   hostile = heading(attack, attack, attack)
-  documents = plain_files([attack])
+  documents = plain_documents([attack])
   for html in [
     copy front([entry(queue, attack)]).text(),
     contents_of(queue, [hostile]),

@@ -1,14 +1,8 @@
 // Opens a volume for the tests as an e-reader would, and panics unless it's a complete EPUB.
 import ./unzip { unzip }
 
-// Text is left escaped. `entries` are its table of contents, and `documents` are in reading order.
-pub data Opened {
-  title: Text,
-  id: Text,
-  modified: Text,
-  entries: List<Text>,
-  documents: List<Text>,
-}
+// Text is left escaped. `entries` are its table of contents, and `parts` are in reading order.
+pub data Opened { title: Text, id: Text, modified: Text, entries: List<Text>, parts: List<Text> }
 
 fn all_between(text: Str, start: Str, end: Str) -> List<Text> {
   text.split_text(start)[1..].map(rest => copy rest.cut_text(end).0)
@@ -40,11 +34,11 @@ pub fn open_volume(bytes: [u8]) -> Opened {
     id,
     modified: all_between(package, "modified\">", "<")[0],
     entries,
-    documents: all_between(package, "idref=\"", "\"").map(it => copy files["EPUB/{it}.xhtml"]),
+    parts: all_between(package, "idref=\"", "\"").map(it => copy files["EPUB/{it}.xhtml"]),
   }
 }
 
 // Returns the text of each `pre` element, in reading order.
 pub fn Opened.sheets(self) -> List<Text> {
-  all_between(@documents.join("").replace(" class=\"new-page\"", ""), "<pre>", "</pre>")
+  all_between(@parts.join("").replace(" class=\"new-page\"", ""), "<pre>", "</pre>")
 }

@@ -1,5 +1,5 @@
 import ./control { Format }
-import ./whole_text { plain_files, typeset_whole }
+import ./whole_text { plain_documents, typeset_whole }
 
 fn plain(contents: [u8]) -> Text { typeset_whole(contents, :plain) }
 
@@ -81,8 +81,8 @@ test "text that's too wide for any printer is kept, but isn't overprinted" {
 
 test "only the tabs of a file's widest line count toward its memory" {
   report = "a\tb\tc{each("\n", "\r")}".repeat(10_000)
-  expect memory_for(plain_files([report, "no tabs"])) == memory_for(plain_files(["\t\t"]))
-  expect memory_for(plain_files([report, "\t".repeat(100_000)])) == 10 << 20
+  expect memory_for(plain_documents([report, "no tabs"])) == memory_for(plain_documents(["\t\t"]))
+  expect memory_for(plain_documents([report, "\t".repeat(100_000)])) == 10 << 20
 }
 
 // `typeset_whole` checks each piece's size.

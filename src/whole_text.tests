@@ -5,8 +5,8 @@ import ./typeset { typeset }
 
 pub const form_feed = '\u{c}'
 
-pub fn plain_files(files: [Str]) -> List<Document> {
-  files.map(file => Document { format: :plain, contents: copy file.bytes })
+pub fn plain_documents(texts: [Str]) -> List<Document> {
+  texts.map(text => Document { format: :plain, contents: copy text.bytes })
 }
 
 // Returns the file's sheets, with a form feed between them.

@@ -1,24 +1,26 @@
-// A chapter as an e-reader gets it: XHTML documents that are small enough not to stall it.
+// A chapter as an e-reader gets it: one or more parts, which are XHTML files that are small enough
+// not to stall it.
 import markup
 import ./pages
 import ./spool { Document }
 import ./state { Heading }
 import ./typeset { typeset }
 
-const max_document_size = 256 << 10
+const max_file_size = 256 << 10
 
-// A line that's too large is divided into pieces, each of which fits even if all of it is escaped.
-const max_piece_size = 4 << 10
+// A line that's too large is divided into fragments, each of which fits even if all of it is
+// escaped.
+const max_fragment_size = 4 << 10
 
-// A sheet or a line that's this large is still too large for a document after it loses a piece.
-const too_large = max_document_size + max_piece_size
+// A sheet or a line that's this large is still too large for a part after it loses a fragment.
+const too_large = max_file_size + max_fragment_size
 
 pub const xml_declaration = "<?xml version=\"1.0\" encoding=\"UTF-8\"?>\n"
 
 pub const style: Str = embed "volume.css"
 
 // `Html.xml` turns U+FFFE and U+FFFF into U+FFFD, which is the same size.
-pub fn document(title: Str, body: Html) -> Text {
+pub fn file(title: Str, body: Html) -> Text {
   html: Html = """
     <!DOCTYPE html>
     <html xmlns="http://www.w3.org/1999/xhtml" lang="en" xml:lang="en">
@@ -34,37 +36,39 @@ pub fn document(title: Str, body: Html) -> Text {
   xml_declaration + html.xml()
 }
 
-// Passes each of the chapter's documents to `add`.
-pub fn chapter<E>(number: Int, heading: Heading, files: [Document], add: fn(Str) fails E) fails E {
+// Passes each of the chapter's parts to `add`.
+pub fn chapter<E>(number: Int, heading: Heading, documents: [Document], add: fn(Str) fails E)
+    fails E {
   title = "{number}. {heading.title}"
-  var draft = Draft {
+  var packer = Packer {
     title,
-    capacity: max_document_size - document(title, "").size - sheet_end.text().size,
+    capacity: max_file_size - file(title, "").size - sheet_end.text().size,
     body: "<h1>{title}</h1>\n<p><small>{pages.byline(heading)}</small></p>\n",
   }
 
-  typeset(files, (piece, starts_sheet) => {
-    if starts_sheet { draft.end_sheet(add) }
-    draft.hold(piece, add)
+  typeset(documents, (piece, starts_sheet) => {
+    if starts_sheet { packer.end_sheet(add) }
+    packer.hold(piece, add)
   })
 
-  if draft.held.is_empty() {
-    draft.body.add("<p>This job printed only blank paper.</p>\n")
+  if packer.held.is_empty() {
+    packer.body.add("<p>This job printed only blank paper.</p>\n")
   }
 
-  draft.end_sheet(add)
-  draft.flush(add)
+  packer.end_sheet(add)
+  packer.flush(add)
 }
 
-// A document begins a page by itself, so only the sheets after its first have to ask for one.
+// A part begins a page by itself, so only the sheets after its first have to ask for one.
 const first_sheet_start: Html = "<pre>"
 const later_sheet_start: Html = "</pre>\n<pre class=\"new-page\">"
 const sheet_end: Html = "</pre>\n"
 
-// The document that's being filled. Its last sheet is left open, and `capacity` is the most that
-// its body may have before that's closed. `held` is the end of the sheet that's being typeset, and
-// `starts_sheet` is true until some of that sheet has been put into a document.
-type Draft {
+// Fills one part after another. `body` is that of the current one. Its last sheet is left open, and
+// `capacity` is the most that its body may have before that's closed. `held` is the end of the
+// sheet that's being typeset, and `starts_sheet` is true until some of that sheet has been put into
+// a part.
+type Packer {
   title: Text,
   capacity: Int,
   body: Html,
@@ -74,8 +78,9 @@ type Draft {
 }
 
 // A sheet is held until it ends, to see whether it fits. If it grows far too large, its first lines
-// or pieces go ahead, but what's held stays too large, so it's divided just as the whole would be.
-fn Draft.hold<E>(edit self, piece: Str, add: fn(Str) fails E) fails E {
+// or fragments go ahead, but what's held stays too large, so it's divided just as the whole would
+// be.
+fn Packer.hold<E>(edit self, piece: Str, add: fn(Str) fails E) fails E {
   @held.add(piece)
   if @held.size < 3 * too_large { return }
 
@@ -86,14 +91,14 @@ fn Draft.hold<E>(edit self, piece: Str, add: fn(Str) fails E) fails E {
       @add_line(rest[..=end], add)
       rest = rest[end + 1..]
     } else {
-      rest = rest[@add_piece(rest, add)..]
+      rest = rest[@add_fragment(rest, add)..]
     }
   }
 
   @held.add(rest)
 }
 
-fn Draft.end_sheet<E>(edit self, add: fn(Str) fails E) fails E {
+fn Packer.end_sheet<E>(edit self, add: fn(Str) fails E) fails E {
   if @held.is_empty() { return }
   sheet = replace(edit @held, "")
   if @escape_if_it_fits_alone(sheet) is some(whole) {
@@ -110,32 +115,32 @@ fn Draft.end_sheet<E>(edit self, add: fn(Str) fails E) fails E {
   @starts_sheet = true
 }
 
-fn Draft.add_line<E>(edit self, line: Str, add: fn(Str) fails E) fails E {
+fn Packer.add_line<E>(edit self, line: Str, add: fn(Str) fails E) fails E {
   if @escape_if_it_fits_alone(line) is some(whole) {
     @put(whole, add)
     return
   }
 
   var rest = line
-  while not rest.is_empty() { rest = rest[@add_piece(rest, add)..] }
+  while not rest.is_empty() { rest = rest[@add_fragment(rest, add)..] }
 }
 
-// Adds the start of a line that's too large, and returns that piece's size.
-fn Draft.add_piece<E>(edit self, line: Str, add: fn(Str) fails E) -> Size fails E {
-  piece = line.first_bytes(max_piece_size)
-  @put("{piece}", add)
-  piece.size
+// Adds the start of a line that's too large, and returns that fragment's size.
+fn Packer.add_fragment<E>(edit self, line: Str, add: fn(Str) fails E) -> Size fails E {
+  fragment = line.first_bytes(max_fragment_size)
+  @put("{fragment}", add)
+  fragment.size
 }
 
-fn Draft.escape_if_it_fits_alone(self, text: Str) -> Html? {
+fn Packer.escape_if_it_fits_alone(self, text: Str) -> Html? {
   room = @capacity - first_sheet_start.text().size
   if text.size > room { return none }
   escaped: Html = "{text}"
   if escaped.text().size <= room { escaped } else { none }
 }
 
-// Keeps `text` together, in this document if there's room and otherwise in the next.
-fn Draft.put<E>(edit self, text: Html, add: fn(Str) fails E) fails E {
+// Keeps `text` together, in this part if there's room and otherwise in the next.
+fn Packer.put<E>(edit self, text: Html, add: fn(Str) fails E) fails E {
   if @body.text().size + @tags_before().text().size + text.text().size > @capacity { @flush(add) }
 
   @body.add(@tags_before())
@@ -144,13 +149,13 @@ fn Draft.put<E>(edit self, text: Html, add: fn(Str) fails E) fails E {
   @starts_sheet = false
 }
 
-fn Draft.tags_before(self) -> Html {
+fn Packer.tags_before(self) -> Html {
   if not @has_sheet { first_sheet_start } else if @starts_sheet { later_sheet_start } else { "" }
 }
 
-fn Draft.flush<E>(edit self, add: fn(Str) fails E) fails E {
+fn Packer.flush<E>(edit self, add: fn(Str) fails E) fails E {
   if @has_sheet { @body.add(sheet_end) }
-  add(document(@title, @body))
+  add(file(@title, @body))
   @body = ""
   @has_sheet = false
 }

@@ -1,13 +1,13 @@
-import ./whole_text { form_feed, plain_files, typeset_whole }
+import ./whole_text { form_feed, plain_documents, typeset_whole }
 
 const noon = Moment.from_seconds(1_799_236_800)
 
-fn documents_of(files: [Str], title: Str = "Sales") -> List<Text> {
-  var documents = List<Text>()
+fn parts_of(texts: [Str], title: Str = "Sales") -> List<Text> {
+  var parts = List<Text>()
   heading = Heading { title, owner: "ann", host: "vax", received: noon }
-  chapter(7, heading, plain_files(files), it => documents.push(it))
-  expect documents.all(it => it.size <= 262_144 and it.ends_with("</body>\n</html>\n"))
-  documents
+  chapter(7, heading, plain_documents(texts), it => parts.push(it))
+  expect parts.all(it => it.size <= 262_144 and it.ends_with("</body>\n</html>\n"))
+  parts
 }
 
 // Returns the text of each `pre` element.
@@ -21,7 +21,7 @@ fn blocks_of(xhtml: Str) -> List<Text> {
 }
 
 test "a chapter has its heading, and each sheet after the first starts a new page" {
-  [only] = documents_of(["Qty   100\n\u{c}End\n", "\n", "More"]) else panic("there's one")
+  [only] = parts_of(["Qty   100\n\u{c}End\n", "\n", "More"]) else panic("there's one")
   expect only.contains("""
     <h1>7. Sales</h1>
     <p><small>Printed 2027-01-06 at 12:00 UTC by ann from vax</small></p>
@@ -35,10 +35,10 @@ test "a chapter has its heading, and each sheet after the first starts a new pag
     """)
 }
 
-expect documents_of(["\u{c}\n"])[0].contains("<p>This job printed only blank paper.</p>\n</body>")
+expect parts_of(["\u{c}\n"])[0].contains("<p>This job printed only blank paper.</p>\n</body>")
 
 test "nothing printed becomes markup, or a character that XML forbids" {
-  xhtml = documents_of(["</pre><script>]]>&\u{fffe}\n"], "</title>&amp;\u{ffff}")[0]
+  xhtml = parts_of(["</pre><script>]]>&\u{fffe}\n"], "</title>&amp;\u{ffff}")[0]
   expect xhtml.contains("<title>7. &lt;/title&gt;&amp;amp;\u{fffd}</title>")
   expect xhtml.contains("<h1>7. &lt;/title&gt;&amp;amp;\u{fffd}</h1>")
   expect xhtml.contains("<pre>&lt;/pre&gt;&lt;script&gt;]]&gt;&amp;\u{fffd}\n</pre>")
@@ -47,7 +47,7 @@ test "nothing printed becomes markup, or a character that XML forbids" {
 test "a long chapter is divided between sheets, then lines, then characters" {
   line = "{"x".repeat(99)}\n"
   sheets = [line.repeat(2_000), line.repeat(2_000), line.repeat(4_000), "{"<é".repeat(100_000)}\n"]
-  blocks = documents_of([sheets.join("\u{c}")]).map(blocks_of)
+  blocks = parts_of([sheets.join("\u{c}")]).map(blocks_of)
   expect blocks[0] == [sheets[0]] and blocks[1][0] == sheets[1]
 
   all = blocks.flat_map(it => it)
@@ -55,35 +55,35 @@ test "a long chapter is divided between sheets, then lines, then characters" {
   expect all.all(block => not block.contains("x") or block.replace(line, "").is_empty())
 }
 
-// The most text that a document can hold.
-fn room() -> Int { 262_144 - document("7. Sales", "<pre></pre>\n").size }
+// The most text that a part can hold.
+fn room() -> Int { 262_144 - file("7. Sales", "<pre></pre>\n").size }
 
 test "a sheet or a line is divided only if it's too large alone, to the byte" {
   (lead, extra) = (each("", "before\n\u{c}"), each(0, 1))
   line = "{"x".repeat(room() + extra - 1)}\n"
   (text, rest) = each((copy line, ""), ("a\n{line[2..]}", ""), (copy line, "after\n"))
-  blocks = documents_of(["{lead}{text}{rest}"]).flat_map(blocks_of)
+  blocks = parts_of(["{lead}{text}{rest}"]).flat_map(blocks_of)
   expect blocks.has(text) == (extra == 0)
   expect blocks.join("") == "{lead}{text}{rest}".replace("\u{c}", "")
 }
 
-test "a document that's nearly full only takes a sheet that fits" {
+test "a part that's nearly full only takes a sheet that fits" {
   sheets = ["{"x".repeat(room() - each(90..130))}\n", "next\n"]
-  expect documents_of([sheets.join("\u{c}")]).flat_map(blocks_of) == sheets
+  expect parts_of([sheets.join("\u{c}")]).flat_map(blocks_of) == sheets
 }
 
-test "a sheet or a line that's too large to hold still fills each document" {
+test "a sheet or a line that's too large to hold still fills each part" {
   (unit, count) = (each("{"x".repeat(99)}\n", "x".repeat(100)), each(8_000, 9_000, 10_000, 25_000))
   sheet = "{unit.repeat(count)}end\n"
-  documents = documents_of([sheet])
-  expect documents.flat_map(blocks_of).join("") == sheet
-  expect documents[..documents.size - 1].all(it => it.size > 262_144 - 4_096)
+  parts = parts_of([sheet])
+  expect parts.flat_map(blocks_of).join("") == sheet
+  expect parts[..parts.size - 1].all(it => it.size > 262_144 - 4_096)
 }
 
 // A volume that's made again has to have the bytes that it had, so these places mustn't move.
-test "a sheet of many lines and a line of many documents are divided where they always were" {
+test "a sheet of many lines and a line of many parts are divided where they always were" {
   text = "{"{"x".repeat(99)}\n".repeat(10_000)}\u{c}{"<".repeat(900_000)}\n"
-  sizes = documents_of([text]).map(it => blocks_of(it).map(block => block.size))
+  sizes = parts_of([text]).map(it => blocks_of(it).map(block => block.size))
   expect sizes.size == 19 and sizes[..3].all(it => it == [261_800]) and sizes[3] == [214_600, 8_192]
   expect sizes[4..18].all(it => it == [61_440]) and sizes[18] == [31_649]
 }
@@ -99,15 +99,13 @@ table Filler | text: Str {
 type Thousands = Int where 0 <= it <= 50
 type Runs = List<(Filler, Thousands)> where it.size <= 4
 
-test "read in order, the documents have all of the text, and no sheets are run together" (
-  runs: Runs,
-) {
+test "read in order, the parts have all of the text, and no sheets are run together" (runs: Runs) {
   set_time_limit(120s)
-  file =
+  sent =
     runs.map(((filler, count)) => filler.text.repeat(count * 1_000 / filler.text.size)).join("")
-  blocks = documents_of([file]).flat_map(blocks_of)
+  blocks = parts_of([sent]).flat_map(blocks_of)
   var at = 0
-  for sheet in typeset_whole(file, :plain).split(form_feed) {
+  for sheet in typeset_whole(sent, :plain).split(form_feed) {
     var text = ""
     while text.size < sheet.size {
       text.add(blocks[at])

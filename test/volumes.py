@@ -41,7 +41,7 @@ def print_job(queue, text, title=b"report", copies=1):
 
 
 def open_volume(path):
-    """Returns a volume's title, its entries, and each document's preformatted blocks."""
+    """Returns a volume's title, its entries, and each part's preformatted blocks."""
     with zipfile.ZipFile(path) as archive:
         first = archive.infolist()[0]
         assert (first.filename, first.compress_type, first.extra) == ("mimetype", 0, b"")
@@ -57,11 +57,11 @@ def open_volume(path):
         files = {it.get("id"): "EPUB/" + it.get("href") for it in package.findall(".//{*}item")}
         entries = [it.text for it in parse(files["nav"]).findall(".//{*}a")]
         assert entries == [it.text for it in parse(files["ncx"]).findall(".//{*}navLabel/{*}text")]
-        documents = [
+        parts = [
             [pre.text for pre in parse(files[it.get("idref")]).iter(XHTML + "pre")]
             for it in package.findall(".//{*}itemref")
         ]
-        return package.find(".//{*}title").text, entries, documents
+        return package.find(".//{*}title").text, entries, parts
 
 
 def read_book(folder, chapter_count):
@@ -91,26 +91,26 @@ def check_sizes():
 def check_markup():
     print_job(b"SYS$<b>", b"</pre><script>]]>&\xef\xbf\xbe\n", b"</title>&amp;\xef\xbf\xbf")
     print_job(b"SYS$<b>", bytes(range(256)), bytes(range(11, 256)))
-    [(title, entries, documents)] = read_book("sys~24~3cb~3e", 2)
+    [(title, entries, parts)] = read_book("sys~24~3cb~3e", 2)
     assert title == "sys$<b>, volume 1" and entries[0].startswith("1. </title>&amp;\ufffd, ")
-    assert documents[0] == ["</pre><script>]]>&\ufffd\n"]
+    assert parts[0] == ["</pre><script>]]>&\ufffd\n"]
 
 
 def check_long_chapter():
     line = "x" * 99 + "\n"
     print_job(b"long", "\f".join([line * 2000, line * 2000, line * 4000, "<é" * 100_000]).encode())
-    [(_, entries, documents)] = read_book("long", 1)
+    [(_, entries, parts)] = read_book("long", 1)
     page = (BOOKS / "long/chapter-0001.html").read_text(encoding="utf-8")
     sheets = re.findall("<pre>(.*?)</pre>", page, re.DOTALL)
     assert len(entries) == 1
-    assert "".join(sum(documents, [])) == html.unescape("".join(sheets))
+    assert "".join(sum(parts, [])) == html.unescape("".join(sheets))
 
 
-def check_most_documents():
+def check_most_parts():
     """A sheet for each quotation mark makes the largest volume, and the longest list of parts."""
     print_job(b"most", b'"\f' * (8 * MIB))
-    [(_, _, documents)] = read_book("most", 1)
-    assert sum(blocks.count('"\n') for blocks in documents) == 8 * MIB
+    [(_, _, parts)] = read_book("most", 1)
+    assert sum(blocks.count('"\n') for blocks in parts) == 8 * MIB
 
 
 def check_kill(server):
@@ -144,7 +144,7 @@ def check_kill(server):
 
     sender.join()
     assert [(it[0], it[-1]) for it in numbers_in(book)] == [(1, 100), (101, 200), (201, 300), (301, 351)]
-    assert [it for _, _, documents in book for it in documents] == [[f"{n}\n"] for n in range(1, 352)]
+    assert [it for _, _, parts in book for it in parts] == [[f"{n}\n"] for n in range(1, 352)]
 
 
 gc.disable()  # It would spend most of the run on the largest volume's millions of elements.
@@ -154,7 +154,7 @@ try:
     check_long_chapter()
     check_sizes()
     check_kill(server)
-    check_most_documents()
+    check_most_parts()
 finally:
     server[0].kill()
     server[0].wait()

@@ -19,8 +19,8 @@ test "a book is a volume too, with the headings and the text that its pages have
     date = between(byline, "Printed ", " ")
     expect volume.title == "reports, volume 1"
     expect volume.entries == ["1. Sales, {date}", "2. Untitled, {date}"]
-    expect volume.sheets() == ["Qty   100\n", "End\n"] and volume.documents[0].contains(byline)
-    expect volume.documents[1].contains("This job printed only blank paper.")
+    expect volume.sheets() == ["Qty   100\n", "End\n"] and volume.parts[0].contains(byline)
+    expect volume.parts[1].contains("This job printed only blank paper.")
     expect page("reports/index.html").contains("'./volume-0001.epub'>Volume 1: chapters 1–2</a>")
   })
 }
