@@ -12,8 +12,12 @@ const max_file_size = 256 << 10
 // escaped.
 const max_fragment_size = 4 << 10
 
-// A sheet or a line that's this large is still too large for a part after it loses a fragment.
-const too_large = max_file_size + max_fragment_size
+// A line that's this large is still too large for a part after it loses a fragment.
+const overlong_line_size = max_file_size + max_fragment_size
+
+// Dividing what's held may leave an overlong line's size of it, which is copied. Holding twice that
+// much means that each division passes on at least as much as it copies.
+const max_held_size = 2 * overlong_line_size
 
 pub const xml_declaration = "<?xml version=\"1.0\" encoding=\"UTF-8\"?>\n"
 
@@ -51,7 +55,7 @@ pub fn chapter<E>(number: Int, heading: Heading, documents: [Document], add: fn(
     packer.hold(piece, add)
   })
 
-  if packer.held.is_empty() {
+  if packer.is_blank() {
     packer.body.add("<p>This job printed only blank paper.</p>\n")
   }
 
@@ -77,42 +81,39 @@ type Packer {
   starts_sheet: Bool = true,
 }
 
-// A sheet is held until it ends, to see whether it fits. If it grows far too large, its first lines
-// or fragments go ahead, but what's held stays too large, so it's divided just as the whole would
-// be.
+fn Packer.is_blank(self) -> Bool { not @has_sheet and @held.is_empty() }
+
+// A sheet is held until it ends, to see whether it fits, unless it's already far too large.
 fn Packer.hold<E>(edit self, piece: Str, add: fn(Str) fails E) fails E {
   @held.add(piece)
-  if @held.size < 3 * too_large { return }
-
-  held = replace(edit @held, "")
-  var rest = held[..]
-  while rest.size > 2 * too_large {
-    if rest.first_bytes(too_large).find('\n') is some(end) {
-      @add_line(rest[..=end], add)
-      rest = rest[end + 1..]
-    } else {
-      rest = rest[@add_fragment(rest, add)..]
-    }
-  }
-
-  @held.add(rest)
+  if @held.size > max_held_size { @divide_held(add) }
 }
 
+// A sheet ends with a newline, so this leaves nothing held.
 fn Packer.end_sheet<E>(edit self, add: fn(Str) fails E) fails E {
-  if @held.is_empty() { return }
-  sheet = replace(edit @held, "")
-  if @escape_if_it_fits_alone(sheet) is some(whole) {
+  is_all_held = @starts_sheet and not @held.is_empty()
+  if is_all_held and @escape_if_it_fits_alone(@held) is some(whole) {
+    @held.clear()
     @put(whole, add)
   } else {
-    var rest = sheet[..]
-    while not rest.is_empty() {
-      line = rest[..rest.find('\n').map(end => end + 1) else rest.size]
-      @add_line(line, add)
-      rest = rest[line.size..]
-    }
+    @divide_held(add)
   }
 
   @starts_sheet = true
+}
+
+// Adds the finished lines of a sheet that's too large for a part. An unfinished line only loses
+// fragments while the rest stays too large, so it's divided just as the whole line would be.
+fn Packer.divide_held<E>(edit self, add: fn(Str) fails E) fails E {
+  held = replace(edit @held, "")
+  var rest = held[..]
+  while rest.find('\n') is some(end) {
+    @add_line(rest[..=end], add)
+    rest = rest[end + 1..]
+  }
+
+  while rest.size > overlong_line_size { rest = rest[@add_fragment(rest, add)..] }
+  @held.add(rest)
 }
 
 fn Packer.add_line<E>(edit self, line: Str, add: fn(Str) fails E) fails E {

@@ -88,6 +88,17 @@ test "a sheet of many lines and a line of many parts are divided where they alwa
   expect sizes[4..18].all(it => it == [61_440]) and sizes[18] == [31_649]
 }
 
+// The last piece of the first sheet is the one that has it divided, or is just to one side of that.
+test "a sheet that's divided as it ends isn't taken for blank paper, or run into the next" {
+  size = max_held_size + each(0, 1, 2)
+  sheet = "{each("x", "xxx\n").repeat(size)[..size - 2]}x\n"
+  after = each("", "next\n")
+  parts = parts_of(["{sheet}\u{c}{after}"])
+  blocks = parts.flat_map(blocks_of)
+  expect blocks.join("") == sheet + after and not parts.any(it => it.contains("blank paper"))
+  expect after.is_empty() or blocks.has(after)
+}
+
 table Filler | text: Str {
   letter     | "x"
   quote      | "\""
