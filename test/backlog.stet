@@ -1,9 +1,8 @@
 // Sends 3,000 jobs faster than their pages can be written, and reads the book meanwhile.
 import exec
 import io
-import settings
 import tasks
-import ./driver { print_many, read_book, start_server }
+import ./driver { links_of, own_port, print_many, read_book, start_server }
 
 const folder: Path = "data/books/lp"
 
@@ -11,8 +10,8 @@ const folder: Path = "data/books/lp"
 fn check_links() {
   for file in io.list_names(folder) {
     if not file.ends_with(".html") { continue }
-    for link in io.read_text("{folder}/{file}").split_text("href='./")[1..] {
-      if not io.exists("{folder}/{link.cut('\'').0}") { panic("a page links to a missing one") }
+    for link in links_of("{folder}/{file}") {
+      if not io.exists("{folder}/{link}") { panic("a page links to a missing one") }
     }
   }
 }
@@ -27,7 +26,7 @@ fn check_links_until(chapter_count: Size) {
 }
 
 fn main() {
-  port = settings.port("PORT") else panic("PORT isn't set")
+  port = own_port()
   server = start_server(port)
   print_many(port, "lp", 1)
   _ = read_book("lp", 1)

@@ -1,9 +1,8 @@
 // Checks that whatever text a server has the memory to save, it has the memory to publish.
 import exec
 import net
-import settings
 import tasks
-import ./driver { print, read_book, start_with_memory }
+import ./driver { own_port, print, read_book, start_with_memory }
 
 // These are the kinds of byte that a page treats differently. In Windows-1252, 0xc4 is a letter,
 // and 0x80 is a euro sign, which takes three bytes in UTF-8.
@@ -25,7 +24,7 @@ fn check_pair(port: net.Port, first: u8, second: u8) {
 }
 
 fn main() {
-  port = settings.port("PORT") else panic("PORT isn't set")
+  port = own_port()
   var pairs = List<(u8, u8)>()
   for i, first in kinds {
     for second in kinds[i..] { pairs.push((first, second)) }

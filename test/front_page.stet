@@ -2,8 +2,7 @@
 // can be. On a fast disk, some of them are printed within a millisecond of the one before.
 import exec
 import io
-import settings
-import ./driver { print_many, start_server, wait_for_entries }
+import ./driver { front_path, links_of, own_port, print_many, start_server, wait_for_entries }
 
 const book_count = 1_000
 
@@ -20,7 +19,7 @@ fn has_every_book(entries: [Text]) -> Bool {
 }
 
 fn main() {
-  port = settings.port("PORT") else panic("PORT isn't set")
+  port = own_port()
   first_run = start_server(port)
   for i in 0..book_count {
     print_many(port, "{"\"".repeat(61)}{i.zero_pad(3)}", 1, "J{"\"".repeat(200)}\n")
@@ -29,8 +28,8 @@ fn main() {
   _ = exec.stop(first_run, :kill, 10s)
   second_run = start_server(port)
   wait_for_entries(has_every_book)
-  for link in io.read_text("data/books/index.html").split_text("href='./")[1..] {
-    (folder, file) = link.cut('\'').0.cut('/')
+  for link in links_of(front_path) {
+    (folder, file) = link.cut('/')
     if not io.exists("data/books/{folder}/{file else panic("a link has no folder")}") {
       panic("the front page links to a missing page")
     }

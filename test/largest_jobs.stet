@@ -2,9 +2,8 @@
 // its memory, with the text that takes the most memory to typeset.
 import exec
 import net
-import settings
 import tasks
-import ./driver { print, read_book, start_with_memory }
+import ./driver { own_port, print, read_book, start_with_memory }
 
 // Each job is one of these, again and again. 0x80 is a euro sign, which takes three bytes in UTF-8.
 fn patterns() -> List<List<u8>> {
@@ -54,7 +53,7 @@ fn check_largest(port: net.Port, limit: Setting, too_large: Size, pattern: [u8])
 }
 
 fn main() {
-  port = settings.port("PORT") else panic("PORT isn't set")
+  port = own_port()
 
   // The store won't start with less than 32M.
   limits: [(Setting, Size); 3] = [("32M", 4 << 20), ("48M", 6 << 20), ("64M", 8 << 20)]

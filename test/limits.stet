@@ -1,19 +1,8 @@
 // Fills the built server to its limits of 1,000 books and 100,000 chapters.
 import exec
-import net
-import settings
 import tasks
-import ./driver { print, print_many, read_book, start_server, wait_for_entries }
-
-fn check(holds: Bool, problem: Literal) {
-  if not holds { panic(problem) }
-}
-
-fn has_chapters(port: net.Port, queue: Str, count: Int) -> Bool {
-  server = net.connect("127.0.0.1", port)
-  server.add("\u{3}{queue}\n".bytes)
-  server.next() is some(reply)
-    and reply.starts_with("{queue} is a book of {count.with_commas()} chapter")
+import ./driver {
+  check, own_port, print, print_many, read_book, saved_count, start_server, wait_for_entries,
 }
 
 // Ten senders try for the last place at once. Returns the one that got it.
@@ -24,13 +13,13 @@ fn race_for_last_place<E: Copy>(send: concurrent fn(Int) -> Bool fails E) -> Int
 }
 
 fn main() {
-  port = settings.port("PORT") else panic("PORT isn't set")
+  port = own_port()
   first_run = start_server(port)
 
   _ = tasks.map_index(999, max_tasks: 50, i => print_many(port, "book{i}", 1))
   last_book = race_for_last_place(i => print(port, "late{i}", "a new book", "text"))
   for i in 0..10 {
-    check(has_chapters(port, "late{i}", if i == last_book { 1 } else { 0 }), "a book is wrong")
+    check(saved_count(port, "late{i}") == if i == last_book { 1 } else { 0 }, "a book is wrong")
   }
 
   // The books that there are can still grow, here to 99,999 chapters in all. The bulk goes into one
@@ -43,8 +32,8 @@ fn main() {
   _ = exec.stop(first_run, :kill, 10s)
   second_run = start_server(port)
   check(not print(port, "book1", "one more", "text"), "a full server took a job")
-  check(has_chapters(port, "book0", 98_951), "the largest book has the wrong count")
-  check(has_chapters(port, "book1", 1), "a refused job was counted")
+  check(saved_count(port, "book0") == 98_951, "the largest book has the wrong count")
+  check(saved_count(port, "book1") == 1, "a refused job was counted")
 
   page = read_book("late{last_book}", 51)[50]
   check(page.contains("<pre>text {last_chapter}\n</pre>"), "the last chapter has the wrong text")

@@ -1,8 +1,7 @@
 // Checks that a server with little memory writes the pages of every job that it acknowledges.
 import exec
 import net
-import settings
-import ./driver { print, print_many, read_book, start_with_memory }
+import ./driver { own_port, print, print_many, read_book, start_with_memory }
 
 // A quotation mark takes six bytes in a page.
 fn check_largest_page(port: net.Port) {
@@ -48,7 +47,7 @@ fn check_ordinary_text(port: net.Port) {
 }
 
 fn main() {
-  port = settings.port("PORT") else panic("PORT isn't set")
+  port = own_port()
   check_long_contents(port)
   check_largest_page(port)
   check_ordinary_text(port)

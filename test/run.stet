@@ -4,9 +4,8 @@ import exec
 import file_details
 import io
 import net
-import settings
 import tasks
-import ./driver { is_accepted, print, read_book, start_server, wait_for_entries }
+import ./driver { is_accepted, own_port, print, read_book, start_server, wait_for_entries }
 
 const max_text_size = 16 << 20
 
@@ -51,7 +50,7 @@ fn check_room_for_senders(port: net.Port) {
 }
 
 fn main() {
-  port = settings.port("PORT") else panic("PORT isn't set")
+  port = own_port()
   check_room_for_senders(port)
 
   first_run = start_server(port)
