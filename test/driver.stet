@@ -32,12 +32,6 @@ pub fn start_server(
   server
 }
 
-// The server begins with no data, so that it has nothing else to spend its memory on.
-pub fn start_with_memory(port: net.Port, limit: Setting, data: Path = "data") -> exec.Child {
-  if io.exists(data) { io.remove_tree(data) }
-  start_server(port, [exec.EnvVar { name: "STET_MEMORY", value: limit }], data)
-}
-
 // ## Talking to it
 
 pub fn is_accepted(server: net.Conn, message: [u8]) -> Bool {

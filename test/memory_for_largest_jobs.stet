@@ -1,9 +1,9 @@
 // Checks that the very largest job that a server acknowledges is published, at several limits on
 // its memory, with the text that takes the most memory to typeset.
-import exec
 import net
 import tasks
-import ./driver { own_port, print, read_book, start_with_memory }
+import ./driver { check, own_port }
+import ./small_server { offer_alone }
 
 // Each job is one of these, again and again. 0x80 is a euro sign, which takes three bytes in UTF-8.
 fn patterns() -> List<List<u8>> {
@@ -23,33 +23,15 @@ fn patterns() -> List<List<u8>> {
 
 // The first job that's acknowledged is within a few percent of what the server can save.
 fn check_largest(port: net.Port, limit: Setting, too_large: Size, pattern: [u8]) {
-  data: Path = "data-{port}"
+  format = if pattern.starts_with("-") { "r" } else { "f" }
   var size = too_large
   loop {
-    server = start_with_memory(port, limit, data)
     text = List.filled(size / pattern.size, copy pattern).join([])
-    letter = if pattern.starts_with("-") { "r" } else { "f" }
-    is_acknowledged = print(
-      port,
-      "lp",
-      "filler",
-      concat([" start\n", text, "\n the end"]),
-      letter,
-    ) catch _ {
-      false
-    }
-
-    if is_acknowledged {
-      if size == too_large { panic("a larger job might have been acknowledged too") }
-      if not read_book("lp", 1, data)[0].contains("the end\n</pre>\n</main>") {
-        panic("a page is cut")
-      }
-    }
-
-    _ = exec.stop(server, :term, 10s)
-    if is_acknowledged { return }
+    if offer_alone(port, limit, concat([" start\n", text]), format) { break }
     size -= too_large / 32
   }
+
+  check(size < too_large, "a larger job might have been acknowledged too")
 }
 
 fn main() {

@@ -1,8 +1,8 @@
-// Checks that whatever text a server has the memory to save, it has the memory to publish.
-import exec
+// Checks that a small server publishes a large job of each pair of kinds of byte.
 import net
 import tasks
-import ./driver { own_port, print, read_book, start_with_memory }
+import ./driver { check, own_port }
+import ./small_server { offer_alone }
 
 // These are the kinds of byte that a page treats differently. In Windows-1252, 0xc4 is a letter,
 // and 0x80 is a euro sign, which takes three bytes in UTF-8.
@@ -12,15 +12,10 @@ const server_count = 4  // side by side, each with its own port and folder
 
 // Saving a job takes up to about ten times its size, so this server has little room to spare.
 fn check_pair(port: net.Port, first: u8, second: u8) {
-  data: Path = "data-{port}"
-  server = start_with_memory(port, "80M", data)
   var text = List.filled(6 << 20, first)
   for at in 1..text.size by 2 { text[at] = second }
 
-  text.extend("\nthe end")
-  if not print(port, "lp", "filler", text) { panic("a job was refused") }
-  if not read_book("lp", 1, data)[0].contains("the end\n</pre>\n</main>") { panic("a page is cut") }
-  _ = exec.stop(server, :term, 10s)
+  check(offer_alone(port, "80M", text), "a job was refused")
 }
 
 fn main() {
