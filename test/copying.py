@@ -2,13 +2,13 @@
 """Copies volumes to an e-reader with the very commands that README.md gives."""
 import os
 import re
-import socket
 import subprocess
 import time
 from pathlib import Path
 
-PORT = int(os.environ["PORT"])
-BOOK = Path("data/books/reports")
+from driver import BOOKS, Server, listed_count, print_job, wait_for_book
+
+BOOK = BOOKS / "reports"
 READER = Path("reader/reports")
 
 readme = (Path(__file__).resolve().parent.parent / "README.md").read_text(encoding="utf-8")
@@ -40,21 +40,9 @@ def check_one_more_copy_is_enough():
 
 def print_until(chapter_count):
     """Prints up to this chapter, and waits for the contents to list it."""
-    contents = BOOK / "index.html"
-
-    def listed():
-        return contents.read_bytes().count(b"<li>") if contents.exists() else 0
-
-    for _ in range(chapter_count - listed()):
-        with socket.create_connection(("127.0.0.1", PORT), timeout=60) as connection:
-            for message in [b"\2reports\n", b"\x025 cfA\n", b"fdfA\n\0", b"\x034 dfA\n", b"text\0"]:
-                connection.sendall(message)
-                assert connection.recv(1) == b"\0"
-
-    deadline = time.monotonic() + 60
-    while listed() != chapter_count:
-        assert time.monotonic() < deadline, "the book wasn't published"
-        time.sleep(0.05)
+    for _ in range(chapter_count - listed_count("reports")):
+        print_job(b"reports", b"text")
+    wait_for_book("reports", chapter_count)
 
 
 def check_slow_copy():
@@ -82,12 +70,6 @@ def check_every_earlier_copy():
                 assert left != right or times_of_change() == earlier, "a right volume was copied"
 
 
-command = [os.environ["PROGRAM"], "--listen", f"127.0.0.1:{PORT}", "--data", "data"]
-server = subprocess.Popen(command, stdout=subprocess.PIPE)
-try:
-    assert server.stdout.readline()
+with Server():
     check_slow_copy()
     check_every_earlier_copy()
-finally:
-    server.kill()
-    server.wait()

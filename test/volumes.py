@@ -2,42 +2,16 @@
 """Reads the built server's volumes with a ZIP reader and an XML parser that aren't our own."""
 import gc
 import html
-import os
 import re
-import socket
-import subprocess
 import threading
 import time
 import zipfile
-from pathlib import Path
 from xml.etree import ElementTree
 
-PORT = int(os.environ["PORT"])
-BOOKS = Path("data/books")
+from driver import BOOKS, Server, print_job, send, wait_for_book
+
 MIB = 1 << 20
 XHTML = "{http://www.w3.org/1999/xhtml}"
-
-
-def start_server():
-    command = [os.environ["PROGRAM"], "--listen", f"127.0.0.1:{PORT}", "--data", "data"]
-    server = subprocess.Popen(command, stdout=subprocess.PIPE)
-    assert server.stdout.readline()
-    return server
-
-
-def send(queue, files, last=b""):
-    """Sends each file, which is a subcommand's byte, a name and its contents, and then `last`."""
-    messages = [b"\2" + queue + b"\n"]
-    for code, name, contents in files:
-        messages += [b"%c%d %s\n" % (code, len(contents), name), contents + b"\0"]
-    with socket.create_connection(("127.0.0.1", PORT), timeout=60) as connection:
-        for message in filter(None, messages + [last]):
-            connection.sendall(message)
-            assert connection.recv(1) == b"\0"
-
-
-def print_job(queue, text, title=b"report", copies=1):
-    send(queue, [(2, b"cfA", b"J" + title + b"\n" + b"fdfA\n" * copies), (3, b"dfA", text)])
 
 
 def open_volume(path):
@@ -66,12 +40,8 @@ def open_volume(path):
 
 def read_book(folder, chapter_count):
     """Waits for the contents to list this many chapters, and opens each volume."""
-    contents = BOOKS / folder / "index.html"
-    deadline = time.monotonic() + 180
-    while not contents.exists() or contents.read_bytes().count(b"<li>") != chapter_count:
-        assert time.monotonic() < deadline, "the book wasn't published"
-        time.sleep(0.05)
-    return [open_volume(path) for path in sorted(contents.parent.glob("*.epub"))]
+    wait_for_book(folder, chapter_count, seconds=180)
+    return [open_volume(path) for path in sorted((BOOKS / folder).glob("*.epub"))]
 
 
 def numbers_in(book):
@@ -126,9 +96,8 @@ def check_kill(server):
         for number in range(2, 352):
             print_job(b"busy", b"%d\n" % number)
             if number == 201:
-                server[0].kill()
-                server[0].wait()
-                server[0] = start_server()
+                server.kill()
+                server.start()
 
     sender = threading.Thread(target=print_the_rest, daemon=True)
     sender.start()
@@ -148,13 +117,9 @@ def check_kill(server):
 
 
 gc.disable()  # It would spend most of the run on the largest volume's millions of elements.
-server = [start_server()]  # check_kill replaces it.
-try:
+with Server() as server:
     check_markup()
     check_long_chapter()
     check_sizes()
     check_kill(server)
     check_most_parts()
-finally:
-    server[0].kill()
-    server[0].wait()
