@@ -38,14 +38,6 @@ None.
 - A data file is refused if one of the same name is still waiting on that connection. So is a
   control file that names a data file which a waiting control file also names.
 - A job with no name is "Untitled". A title, an owner or a host is cut to 200 bytes. Times are in UTC.
-- A command's line may have 1,024 bytes, and a control file 64 KiB. A connection may have 64 control
-  files, 256 data files and 16 MiB of text waiting.
-- The server takes 1,000 books and 100,000 chapters in all, and then refuses jobs.
-- It takes one sender at a time for each 96 MiB of its memory limit, and turns others away. If it
-  runs out of memory as it saves a job, it resets the connection without acknowledging the job.
-- A job is refused if the chapters' headings, which are kept in memory, leave too little to publish it,
-  since rule 5 comes before accepting a job. That's at some 21,000 of the longest under a limit of
-  32M, and never under one of 256M or more.
 
 ### Text
 - A tab moves to the next stop, and there's one every eight columns.
