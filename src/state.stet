@@ -231,7 +231,7 @@ pub fn State.mark_in_doubt(edit self, queue: QueueName, is_in_doubt: Bool) {
 }
 
 // ## Data from earlier programs
-// All of it still opens. Each of these programs also lacked all that those below it did.
+// All of it still opens. There were three such programs, which are given here oldest first.
 // - Before volumes, a book was published with none recorded.
 // - Before the front page, a chapter's time was only kept to the millisecond.
 // - Before fingerprints and turns, a volume's `fingerprint` was empty and a chapter's `turn` was 0.
